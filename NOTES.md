@@ -1,0 +1,27 @@
+# Notes
+
+## Open questions
+The spec leaves these open. Each has the answer that the program gives today.
+
+- **Are sales previewed too?** No. The spec speaks of offers, cost and a budget, so every order buys.
+- **Does the limit price include fees?** No. It caps the price of each share, as an exchange's does,
+  so the average price after fees can be above it.
+- **Which split is best?** The one with the most shares, and among those the cheapest. So a last
+  share is bought even if it takes another market's fee, or a high price that no limit rules out.
+- **May a split pass over a cheaper offer on the same market?** Yes, when that lets it take an offer
+  that must be taken whole. A market that enforces price priority might not trade it that way.
+- **What are "minimum sizes"?** Lot sizes and whole offers. A lot size applies to each offer, so a
+  whole offer of 150 shares on a market with lots of 100 is never taken.
+- **Who supplies the snapshots?** A feed that signs them, on a UDP port of its own.
+- **Who may ask for a preview?** Anyone who can reach the port.
+
+## Rules that must always hold
+1. I'm never shown more shares than an offer holds, or more than I asked for.
+2. I'm never shown a share that costs more than my limit price.
+3. I'm only shown trades that a market accepts: whole lots, and all or none of a whole offer.
+4. The cost is exactly my shares at their prices, plus the fee of each market that's used, once. It
+   never exceeds my budget, and what's filled and what's left add up to what I asked for.
+5. No stale market is used, and every market that's left out for that is named.
+6. When the reply says that its split is the best, no other gets me more shares, or as many for less.
+7. Only the feed can change the offers. A preview changes nothing, and a late or repeated snapshot
+   never replaces a newer one.
