@@ -3,12 +3,16 @@ import cli
 import io
 import net
 import serving
+import settings
 import tasks
 import ./board { Markets, SharedBoard }
 import ./datagrams
 import ./feed
 
-// Previews what a stock order would cost across several markets.
+// Anyone who sees one signed snapshot can guess at the key for as long as they like.
+const min_key_size = 16
+
+// Previews what a stock order would cost across several markets. FEED_KEY is the feed's key.
 data Options is cli.Cli {
   feed: net.Address,       // where the feed sends snapshots
   market: Markets,         // a market to buy on; give it once for each
@@ -18,13 +22,18 @@ data Options is cli.Cli {
 // The exit code is 2 for a bad option, and 1 for any other failure.
 fn main() -> u8 {
   options = cli.read<Options>("order-cost")
+  feed_key = settings.secret("FEED_KEY") else return io.report(2, "order-cost: FEED_KEY isn't set")
+  if feed_key.expose().size < min_key_size {
+    return io.report(2, "order-cost: FEED_KEY must have at least {min_key_size} bytes")
+  }
+
   _serving = serving.begin()
   feed_socket = net.listen_udp(options.feed.host, options.feed.port)
   Console.line("ready")
   with SharedBoard = board.new(options.market, options.max_age) {
     was_told_to_stop = tasks.cancel_when(
       () => {
-        datagrams.serve(feed_socket, datagram => feed.answer(datagram))
+        datagrams.serve(feed_socket, datagram => feed.answer(datagram, feed_key))
         tasks.is_canceled()
       },
       () => { _ = Signal.wait_for_term() },

@@ -1,15 +1,19 @@
 // These tests run the real main on a simulated network and clock.
+import codec
 import json
-import server/scenarios { checkpoint, send_sigterm, udp_connect_to, write_bytes }
+import sha256
+import server/scenarios { checkpoint, run_command, send_sigterm, udp_connect_to, write_bytes }
 
 with scenarios
 
+const addresses = "--feed 127.0.0.1:8090"
 const feed_port: net.Port = 8090
+const feed_key = "sixteen-byte-key"
 
 fn with_server(scenario: fn()) {
   scenarios.run(
     main,
-    settings: ["--feed", "127.0.0.1:8090", "--market", "EAST", "--market", "WEST"],
+    settings: "FEED_KEY={feed_key} {addresses} --market EAST --market WEST".words().list(),
     scenario,
   )
 }
@@ -27,7 +31,11 @@ fn snapshot(market: Str, terms: Str, age: Duration = 0s) -> Text {
   `{"market":"` + market + `","symbol":"ACME","as_of":"` + "{server_time() - age}\",{terms}" + "}"
 }
 
-fn publish(snapshot: Str) -> Text { send("feed", feed_port, snapshot) }
+fn signed(body: Str, key: Str = feed_key) -> Text {
+  "{codec.hex(sha256.hmac(key, body).to_send())} {body}"
+}
+
+fn publish(snapshot: Str) -> Text { send("feed", feed_port, signed(snapshot)) }
 
 fn status_of(reply: Str) -> Text { json.parse(reply).at("status").text() }
 
@@ -58,6 +66,35 @@ test "an invalid snapshot is refused, with the place of its fault" {
   with_server(() => {
     reply = publish(snapshot("EAST", terms))
     expect status_of(reply) == "invalid" and reply.contains(place)
+  })
+}
+
+test "a snapshot without the feed's signature is ignored" {
+  with_server(() => {
+    body = snapshot("EAST", no_offers)
+    forgeries: List<Text> = [
+      body,
+      " {body}",
+      signed(body, key: "some-other-feeds-key"),
+      signed(body).replace(`"fee":0`, `"fee":9`),
+      "{signed(body)[..2]} {body}",
+    ]
+    expect send("stranger", feed_port, forgeries[each(0..5)]) == ""
+    expect status_of(publish(body)) == "stored"
+  })
+}
+
+test "the server doesn't start with a weak key or a bad list of markets" {
+  (key, markets, complaint) = each(
+    ("", "--market EAST", "FEED_KEY isn't set"),
+    ("short", "--market EAST", "at least 16 bytes"),
+    ("sixteen-byte-key", "", "different markets"),
+    ("sixteen-byte-key", "--market EAST --market EAST", "different markets"),
+    ("sixteen-byte-key", "--market east", "capital letters"),
+  )
+  scenarios.run(main, autostart: false, settings: ["FEED_KEY={key}"], () => {
+    result = run_command("{addresses} {markets}")
+    expect result.exit_code == 2 and result.stderr.contains(complaint)
   })
 }
 
