@@ -1,0 +1,116 @@
+// The shares that an order would take. A basket can only be filled by `buy_up_to`, which keeps
+// every rule of the order and the markets. So a search may choose badly, but never illegally.
+import json { Json }
+import ./market { Money, Offer, Snapshot }
+import ./order { Order }
+
+// The shares that are taken from one offer, which is given by its position in the snapshot.
+pub data Fill is Json { offer: Size, price: Money, shares: Size }
+
+// Whether the investor and the market would both make this trade.
+pub spec fn is_allowed(fill: Fill, market: Snapshot, order: Order) -> Bool {
+  offer = market.offers.get(fill.offer) else return false
+  fill.price == offer.price
+    and fill.shares <= offer.shares
+    and fill.shares % market.lot == 0
+    and (not offer.whole or fill.shares == 0 or fill.shares == offer.shares)
+    and (fill.shares == 0 or order.limit is not some(limit) or fill.price <= limit)
+}
+
+// What's bought on one market. It has a fill for every offer, even if that's of no shares.
+pub type Portion {
+  pub readonly fills: List<Fill>,
+  pub readonly shares: Size = 0,
+  pub readonly fee: Money = 0,
+  pub readonly subtotal: Money = 0,
+}
+  claim every at, fill in @fills { fill.offer == at }
+  claim @shares == @fills.sum(fill => fill.shares)
+  claim @subtotal.units == @fills.sum(fill => fill.price.units * fill.shares)
+
+fn Portion.new(market: Snapshot) -> Portion {
+  offers = market.offers
+  Portion {
+    fills: List.filled_by(offers.size, at => Fill {
+      offer: at,
+      price: offers[at].price,
+      shares: 0,
+    }),
+  }
+}
+
+fn Portion.add(edit self, offer: Size, shares: Size, fee: Money) {
+  @fills[offer].shares += shares
+  @shares += shares
+  @subtotal += @fills[offer].price * shares
+  @fee = fee
+}
+
+pub spec fn is_allowed_portion(portion: Portion, market: Snapshot, order: Order) -> Bool {
+  portion.fills.size == market.offers.size
+    and portion.fee == (if portion.shares > 0 { market.fee } else { 0 })
+    and every fill in portion.fills { is_allowed(fill, market, order) }
+}
+
+pub type Basket {
+  pub readonly order: Order,
+  pub readonly markets: [Snapshot],
+  pub readonly portions: List<Portion>,  // one for each market
+  pub readonly shares: Size = 0,
+  pub readonly cost: Money = 0,  // with fees
+}
+  claim @portions.size == @markets.size
+    and every at, portion in @portions { is_allowed_portion(portion, @markets[at], @order) }
+  claim @shares == @portions.sum(portion => portion.shares)
+  claim @cost.units == @portions.sum(portion => portion.subtotal.units + portion.fee.units)
+  claim match @order.goal {
+    :quantity(quantity) => @shares <= quantity
+    :budget(budget) => @cost <= budget
+  }
+
+pub fn Basket.new(order: Order, markets: [Snapshot]) -> Basket {
+  Basket { order, markets, portions: markets.map(market => Portion(market)) }
+}
+
+// Where an offer is: its market's position in the basket, and its own in that market's snapshot.
+pub data Place { market: Size, offer: Size }
+
+pub fn Basket.offer(self, place: Place) -> Offer { @markets[place.market].offers[place.offer] }
+
+pub fn Basket.taken(self, place: Place) -> Size {
+  @portions[place.market].fills[place.offer].shares
+}
+
+// The fee that one more purchase on this market would add.
+pub fn Basket.fee_due(self, market: Size) -> Money {
+  if @portions[market].shares == 0 { @markets[market].fee } else { 0 }
+}
+
+// Returns the most shares of this offer, up to `wanted`, that could be added.
+pub fn Basket.room_for(self, place: Place, wanted: Size) -> Size {
+  offer = @offer(place)
+  if not @order.accepts(offer.price) { return 0 }
+
+  left_in_order = match @order.goal {
+    :quantity(quantity) => quantity - @shares
+    :budget(budget) =>
+      (budget.units - @cost.units - @fee_due(place.market).units) / offer.price.units
+  }
+
+  most = min(min(wanted, left_in_order), offer.shares - @taken(place))
+  if most <= 0 { return 0 }
+
+  in_lots = most - most % @markets[place.market].lot
+  if offer.whole and in_lots != offer.shares { 0 } else { in_lots }
+}
+
+pub fn Basket.buy_up_to(edit self, place: Place, wanted: Size) {
+  claim @order == old @order and @markets == old @markets
+
+  shares = @room_for(place, wanted)
+  if shares == 0 { return }
+
+  @cost += @offer(place).price * shares + @fee_due(place.market)
+  @shares += shares
+  @portions[place.market].add(place.offer, shares, @markets[place.market].fee)
+}
