@@ -1,0 +1,33 @@
+import ./basket { Place }
+import ./market { max_shares }
+import ./samples { budget, offer, offering, quantity }
+
+// Quotes the order, if it takes all that it can of the offers at these places.
+fn quote_of(order: Order, places: [(Size, Size)]) -> Quote {
+  markets = [
+    offering([offer(10, 9)], fee: 100, name: "EAST"),
+    offering([offer(5, 11), offer(2, 10)], fee: 1, name: "WEST"),
+  ]
+  var basket = Basket(order, markets)
+  for (market, offer) in places { basket.buy_up_to(Place { market, offer }, max_shares) }
+
+  Quote(basket)
+}
+
+test "a quote lists only the markets and the offers that it uses" {
+  expect json.encode(quote_of(quantity(3), [(1, 1)]))
+    == `{"shares":2,"cost":21.0000,"fees":1.0000,"average_price":10.5000,"unfilled_shares":1,`
+      + `"split":[{"market":"WEST","as_of":"1970-01-01T00:00:00.000Z","shares":2,"fee":1.0000,`
+      + `"cost":21.0000,"fills":[{"offer":1,"price":10.0000,"shares":2}]}]}`
+}
+
+test "the average price includes fees, and is rounded up" {
+  quote = quote_of(budget(40), [(1, 0)])
+  expect quote.cost == 34 and quote.average_price == 11.3334
+  expect quote.unspent_budget == 6 and quote.unfilled_shares is none
+}
+
+test "an empty quote has no average price" {
+  expect json.encode(quote_of(budget(40), []))
+    == `{"shares":0,"cost":0.0000,"fees":0.0000,"unspent_budget":40.0000,"split":[]}`
+}
