@@ -2,6 +2,7 @@
 import json { Json }
 import shared_state { SharedState, Table, Visitor }
 import ./market { Name, Snapshot, max_markets }
+import ./quote { are_different }
 
 // How far a market's clock may be ahead of ours. With no limit, a snapshot that was dated next year
 // would stay fresh, and shut out every real one, until then.
@@ -10,19 +11,25 @@ const max_clock_skew = 1s
 pub shared port SharedBoard = SharedState<Board>
 
 pub type Markets = List<Name>
-  where 1 <= it.size <= max_markets and Set.of(it).size == it.size,
-    "must name 1 to 16 different markets"
+  where 1 <= it.size <= max_markets and every i in 0..it.size {
+    every j in 0..i { it[j] != it[i] }
+  }, "must name 1 to 16 different markets"
+
+pub type MaxAge = Duration where it > 0s, "must be more than 0s"
 
 pub type Board {
   markets: Markets,
-  max_age: Duration,
+  max_age: MaxAge,
   capacity: Size = 250_000,
   snapshots: Table<(Text, Text), Snapshot> = Table(),  // by symbol and market
 }
+  claim every key: (Text, Text) {
+    if @snapshots.get(key) is some(held) { held.symbol == key.0 and held.market == key.1 }
+  }
 
 fn Board.visit_tables(edit self, edit visitor: Visitor) { @snapshots.visit(edit visitor) }
 
-pub fn new(take markets: Markets, max_age: Duration) -> SharedState<Board> {
+pub fn new(take markets: Markets, max_age: MaxAge) -> SharedState<Board> {
   shared_state.new(Board { markets, max_age }, Board.visit_tables)
 }
 
@@ -35,6 +42,13 @@ pub Outcome is Json
 
 // Keeps a snapshot in place of its market's last one for that stock.
 pub fn Board.store(edit self, take snapshot: Snapshot, now: Moment) -> Outcome {
+  // A snapshot that's in use is only ever replaced by a newer one.
+  claim if (old self).snapshots.get((old snapshot.symbol, old snapshot.market)) is some(held) {
+    if held.as_of >= old snapshot.as_of and held.as_of <= now + 1s { result != :stored }
+  }
+
+  claim if result is not :stored and result is not :full { identical(self, old self) }
+
   if not @markets.has(snapshot.market) { return :unknown_market }
   if not is_fresh(snapshot.as_of, now, @max_age) {
     return if snapshot.as_of > now { :from_the_future } else { :stale }
@@ -45,11 +59,48 @@ pub fn Board.store(edit self, take snapshot: Snapshot, now: Moment) -> Outcome {
     // If our clock was set back, the held one can be too far ahead to use, and has to give way.
     if held.as_of >= snapshot.as_of and is_fresh(held.as_of, now, @max_age) { return :superseded }
   } else if @snapshots.size() >= @capacity {
-    max_age = @max_age
-    @snapshots.retain((_, held) => is_fresh(held.as_of, now, max_age))
+    stale_keys = @snapshots.keys_where((_, held) => not is_fresh(held.as_of, now, @max_age))
+    for stale_key in stale_keys { @snapshots.remove(stale_key) }
     if @snapshots.size() >= @capacity { return :full }
   }
 
   @snapshots.put(key, snapshot)
   :stored
+}
+
+// The markets as they stand for one stock at one moment.
+pub type View { pub readonly fresh: List<Snapshot>, pub readonly stale: List<Name> }
+  claim are_different(@fresh)
+
+spec fn Board.has_recent(self, symbol: Name, market: Name, now: Moment) -> Bool {
+  @snapshots.get((symbol, market)) is some(held) and now - @max_age <= held.as_of <= now + 1s
+}
+
+// A market that has sent nothing for the stock counts as stale. So after a restart, one whose feed
+// is down is still named.
+pub fn Board.view(self, symbol: Name, now: Moment) -> View {
+  claim every snapshot in result.fresh {
+    snapshot.symbol == symbol and now - @max_age <= snapshot.as_of <= now + 1s
+  }
+
+  claim result.stale == @markets.filter(name => not @has_recent(symbol, name, now))
+  claim result.fresh.map(snapshot => snapshot.market)
+    == @markets.filter(name => @has_recent(symbol, name, now))
+
+  var fresh = List<Snapshot>(), stale = List<Name>()
+  for at, name in @markets {
+    invariant every snapshot in fresh {
+      any done in 0..at { snapshot.market == @markets[done] }
+    }
+
+    invariant are_different(fresh)
+
+    if @snapshots.get((symbol, name)) is some(held) and is_fresh(held.as_of, now, @max_age) {
+      fresh.push(held)
+    } else {
+      stale.push(name)
+    }
+  }
+
+  View { fresh, stale }
 }

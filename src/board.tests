@@ -40,3 +40,13 @@ test "a full board still takes updates, and drops only stale snapshots to make r
   expect board.store(snapshot("EAST", noon + 6s, "C"), noon + 6s) == :stored
   expect board.store(snapshot("EAST", noon + 4s, "B"), noon + 6s) == :superseded
 }
+
+test "a market is stale unless its snapshot of that stock is recent" {
+  var board = empty_board()
+  expect board.store(snapshot("EAST", noon), noon) == :stored
+  expect board.view("ACME", noon + 5s).fresh == [snapshot("EAST", noon)]
+  expect board.view("ACME", noon + 5s).stale == ["WEST"]
+  expect board.view("ACME", noon + 5s + 1us).stale == ["EAST", "WEST"]
+  expect board.view("ACME", noon - 1h).stale == ["EAST", "WEST"]
+  expect board.view("BOLT", noon).stale == ["EAST", "WEST"]
+}

@@ -5,18 +5,20 @@ import net
 import serving
 import settings
 import tasks
-import ./board { Markets, SharedBoard }
+import ./board { Markets, MaxAge, SharedBoard }
 import ./datagrams
 import ./feed
+import ./preview
 
 // Anyone who sees one signed snapshot can guess at the key for as long as they like.
 const min_key_size = 16
 
 // Previews what a stock order would cost across several markets. FEED_KEY is the feed's key.
 data Options is cli.Cli {
-  feed: net.Address,       // where the feed sends snapshots
-  market: Markets,         // a market to buy on; give it once for each
-  max_age: Duration = 5s,  // the age after which a snapshot is stale
+  listen: net.Address,   // where apps ask for previews
+  feed: net.Address,     // where the feed sends snapshots
+  market: Markets,       // a market to buy on; give it once for each
+  max_age: MaxAge = 5s,  // the age after which a snapshot is stale
 }
 
 // The exit code is 2 for a bad option, and 1 for any other failure.
@@ -28,12 +30,17 @@ fn main() -> u8 {
   }
 
   _serving = serving.begin()
+  preview_socket = net.listen_udp(options.listen.host, options.listen.port)
   feed_socket = net.listen_udp(options.feed.host, options.feed.port)
   Console.line("ready")
   with SharedBoard = board.new(options.market, options.max_age) {
     was_told_to_stop = tasks.cancel_when(
       () => {
-        datagrams.serve(feed_socket, datagram => feed.answer(datagram, feed_key))
+        // If either socket fails, the other is given up too.
+        tasks.cancel_when(
+          () => datagrams.serve(preview_socket, preview.answer),
+          () => datagrams.serve(feed_socket, datagram => feed.answer(datagram, feed_key)),
+        )
         tasks.is_canceled()
       },
       () => { _ = Signal.wait_for_term() },

@@ -2,11 +2,13 @@
 import codec
 import json
 import sha256
-import server/scenarios { checkpoint, run_command, send_sigterm, udp_connect_to, write_bytes }
+import tasks
+import server/scenarios { checkpoint, run_command, send_sigterm, udp_connect_to, wait, write_bytes }
 
 with scenarios
 
-const addresses = "--feed 127.0.0.1:8090"
+const addresses = "--listen 127.0.0.1:8091 --feed 127.0.0.1:8090"
+const preview_port: net.Port = 8091
 const feed_port: net.Port = 8090
 const feed_key = "sixteen-byte-key"
 
@@ -84,16 +86,120 @@ test "a snapshot without the feed's signature is ignored" {
   })
 }
 
-test "the server doesn't start with a weak key or a bad list of markets" {
-  (key, markets, complaint) = each(
+// `terms` is the request's other members.
+fn request(terms: Str) -> Text { `{"type":"preview","id":"r1","symbol":"ACME",` + terms + "}" }
+
+fn ask(terms: Str, client: Str = "app") -> Text { send(client, preview_port, request(terms)) }
+
+fn publish_both() {
+  east = `"fee":1,"lot":1,"offers":[{"price":10,"shares":30},{"price":10.5,"shares":500}]`
+  west = `"fee":2.5,"lot":100,"offers":[{"price":10.1,"shares":200,"whole":true}]`
+  expect status_of(publish(snapshot("EAST", east))) == "stored"
+  expect status_of(publish(snapshot("WEST", west))) == "stored"
+}
+
+test "a quantity is split across markets, and a preview uses nothing up" {
+  with_server(() => {
+    publish_both()
+    reply = ask(`"quantity":250`)
+    expect reply.starts_with(
+      `{"status":"ok","id":"r1","quote":{"shares":250,"cost":2533.5000,"fees":3.5000,`
+        + `"average_price":10.1340,"unfilled_shares":0,"split":[{"market":"EAST",`
+    )
+    expect reply.contains(`"cost":2022.5000,"fills":[{"offer":0,"price":10.1000,"shares":200}]`)
+    expect reply.ends_with(`"stale":[]}`)
+    expect ask(`"quantity":250`) == reply
+  })
+}
+
+test "a budget and a limit price are kept" {
+  with_server(() => {
+    publish_both()
+    expect ask(`"budget":100`).contains(`"shares":9,"cost":91.0000,`)
+    expect ask(`"budget":100`).contains(`"unspent_budget":9.0000,`)
+    expect ask(`"quantity":250,"limit":10.1`).contains(`"unfilled_shares":20,`)
+  })
+}
+
+test "a market that falls silent is left out and named, until it speaks again" {
+  with_server(() => {
+    expect ask(`"quantity":250`).ends_with(`"stale":["EAST","WEST"]}`)
+    publish_both()
+    wait(5s)
+    _ = publish(snapshot("EAST", `"fee":0,"lot":1,"offers":[{"price":11,"shares":40}]`))
+    reply = ask(`"quantity":250`)
+    expect reply.contains(`"shares":40,"cost":440.0000,`) and reply.ends_with(`"stale":["WEST"]}`)
+    publish_both()
+    expect ask(`"quantity":250`).ends_with(`"stale":[]}`)
+  })
+}
+
+test "an invalid request is refused with its id and the reason" {
+  (terms, reason) = each(
+    (`"limit":10`, "either a quantity or a budget"),
+    (`"quantity":1,"budget":5`, "either a quantity or a budget"),
+    (`"quantity":0`, "quantity"),
+    (`"quantity":1.5`, "quantity"),
+    (`"quantity":100000001`, "quantity"),
+    (`"budget":-1`, "budget"),
+    (`"budget":0.00001`, "budget"),
+    (`"quantity":1,"limit":0`, "limit"),
+    (`"quantity":1,"limt":10`, "limt"),
+  )
+  with_server(() => {
+    reply = ask(terms)
+    expect reply.starts_with(`{"status":"invalid","id":"r1",`) and reply.contains(reason)
+  })
+}
+
+test "a datagram that isn't a request gets no reply, and nor does a reply" {
+  with_server(() => {
+    strays: List<Text> = [
+      "hello",
+      "[]",
+      ask(`"quantity":1`),
+      ask(`"quantity":0`),
+      signed(snapshot("EAST", no_offers)),
+    ]
+    for stray in strays { expect send("app", preview_port, stray) == "" }
+  })
+}
+
+test "when snapshots and previews race, each preview sees one snapshot, and the newest wins" {
+  with_server(() => {
+    snapshots = List.filled_by(
+      3,
+      age => signed(
+        snapshot(
+          "EAST",
+          "\"fee\":{age},\"lot\":1,\"offers\":[\{\"price\":{10 + age},\"shares\":1\}]",
+          Duration.from_seconds(age),
+        )
+      ),
+    )
+    replies = simulate(only: [], () => tasks.map_index(6, i => {
+      if i < 3 { send("feed-{i}", feed_port, snapshots[i]) } else { ask(`"quantity":1`, "app-{i}") }
+    }))
+
+    for reply in replies[3..] {
+      expect [0, 10, 12, 14].any(cost => reply.contains("\"cost\":{cost}.0000,\"fees\""))
+    }
+
+    expect ask(`"quantity":1`).contains(`"cost":10.0000,"fees"`)
+  })
+}
+
+test "the server doesn't start with a weak key or a bad option" {
+  (key, options, complaint) = each(
     ("", "--market EAST", "FEED_KEY isn't set"),
     ("short", "--market EAST", "at least 16 bytes"),
     ("sixteen-byte-key", "", "different markets"),
     ("sixteen-byte-key", "--market EAST --market EAST", "different markets"),
     ("sixteen-byte-key", "--market east", "capital letters"),
+    ("sixteen-byte-key", "--market EAST --max-age 0s", "more than 0s"),
   )
   scenarios.run(main, autostart: false, settings: ["FEED_KEY={key}"], () => {
-    result = run_command("{addresses} {markets}")
+    result = run_command("{addresses} {options}")
     expect result.exit_code == 2 and result.stderr.contains(complaint)
   })
 }

@@ -1,0 +1,72 @@
+// The app's side of the protocol. Each datagram is an order, and is answered with a quote.
+import cores
+import json { Json }
+import shared_state
+import tasks
+import ./board { SharedBoard, View }
+import ./market { Name, Price, Shares }
+import ./order { Budget, Order }
+import ./quote { Quote, is_true_quote }
+import ./search { search }
+
+// A reply that took longer would show old prices, and the app may have given up on it.
+const deadline = 1s
+
+type RequestId = Text where 1 <= it.size <= 64
+type Kind is Json = preview
+
+data Request is Json {
+  type: Kind,
+  id: RequestId,
+  symbol: Name,
+  quantity: Shares?,
+  budget: Budget?,
+  limit: Price?,
+}
+
+data Preview is Json { id: RequestId, quote: Quote, stale: List<Name> }
+data Invalid is Json { id: RequestId?, message: Text }
+data Busy is Json { id: RequestId }
+
+type Reply = ok(Preview) | invalid(Invalid) | busy(Busy)
+Reply is Json { tag = :member("status") }
+
+// Returns none unless the request has a quantity or a budget, and not both.
+fn Request.order(self) -> Order? {
+  match (@quantity, @budget) {
+    (some(quantity), none) => Order { goal: :quantity(quantity), limit: @limit }
+    (none, some(budget)) => Order { goal: :budget(budget), limit: @limit }
+    else => none
+  }
+}
+
+fn Preview.new(id: RequestId, order: Order, view: View) -> Preview {
+  claim is_true_quote(result.quote, order, view.fresh) and result.stale == view.stale
+
+  Preview { id, quote: Quote(search(order, view.fresh)), stale: view.stale }
+}
+
+fn reply_to(message: json.Node, id: RequestId?) -> Reply {
+  // Strict, since a misspelled "limit" would otherwise mean that there's no limit.
+  request = message.decode_strict<Request>() catch e {
+    return :invalid(Invalid { id, message: e.public_message() })
+  }
+
+  order = request.order()
+    else return :invalid(Invalid { id, message: "give either a quantity or a budget" })
+  view = shared_state.read(SharedBoard, board => board.view(request.symbol, Clock.now()))
+
+  // The search runs on another thread, so that it doesn't hold up the feed.
+  preview = tasks.limit_waits(deadline, () => cores.compute(() => Preview(request.id, order, view)))
+  :ok(preview else return :busy(Busy { id: request.id }))
+}
+
+// Returns none, for no reply, unless the datagram says that it's a request. No reply says so, or
+// one forged datagram could set two servers answering each other forever.
+pub fn answer(datagram: [u8]) -> Text? {
+  message = json.parse(datagram) catch _ { return none }
+  if message.at("type").as_text() != "preview" { return none }
+
+  id = RequestId.of(message.at("id").as_text() else "")
+  json.encode(reply_to(message.root(), id))
+}
