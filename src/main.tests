@@ -89,7 +89,9 @@ test "a snapshot without the feed's signature is ignored" {
 // `terms` is the request's other members.
 fn request(terms: Str) -> Text { `{"type":"preview","id":"r1","symbol":"ACME",` + terms + "}" }
 
-fn ask(terms: Str, client: Str = "app") -> Text { send(client, preview_port, request(terms)) }
+fn ask(terms: Str, client: Str = "app") -> Text {
+  send(client, preview_port, request(terms).pad_end(1200))
+}
 
 fn publish_both() {
   east = `"fee":1,"lot":1,"offers":[{"price":10,"shares":30},{"price":10.5,"shares":500}]`
@@ -149,6 +151,18 @@ test "an invalid request is refused with its id and the reason" {
   with_server(() => {
     reply = ask(terms)
     expect reply.starts_with(`{"status":"invalid","id":"r1",`) and reply.contains(reason)
+  })
+}
+
+test "a short request is told how much padding its reply needs" {
+  with_server(() => {
+    publish_both()
+    short = request(`"quantity":250`)
+    refusal = send("app", preview_port, short)
+    expect refusal.starts_with(`{"status":"too_short","id":"r1",`)
+    pad_to = json.parse(refusal).at("pad_to").int()
+    expect send("app", preview_port, short.pad_end(pad_to - 1)) == refusal
+    expect send("app", preview_port, short.pad_end(pad_to)) == ask(`"quantity":250`)
   })
 }
 

@@ -12,6 +12,10 @@ import ./search { search }
 // A reply that took longer would show old prices, and the app may have given up on it.
 const deadline = 1s
 
+// A sender's address can be forged, so a long reply to a short request could be used to flood
+// someone else. An app earns a longer reply by padding its request with spaces.
+const max_amplification = 3
+
 type RequestId = Text where 1 <= it.size <= 64
 type Kind is Json = preview
 
@@ -27,8 +31,9 @@ data Request is Json {
 data Preview is Json { id: RequestId, quote: Quote, stale: List<Name> }
 data Invalid is Json { id: RequestId?, message: Text }
 data Busy is Json { id: RequestId }
+data TooShort is Json { id: RequestId?, pad_to: Size }
 
-type Reply = ok(Preview) | invalid(Invalid) | busy(Busy)
+type Reply = ok(Preview) | invalid(Invalid) | busy(Busy) | too_short(TooShort)
 Reply is Json { tag = :member("status") }
 
 // Returns none unless the request has a quantity or a budget, and not both.
@@ -64,9 +69,16 @@ fn reply_to(message: json.Node, id: RequestId?) -> Reply {
 // Returns none, for no reply, unless the datagram says that it's a request. No reply says so, or
 // one forged datagram could set two servers answering each other forever.
 pub fn answer(datagram: [u8]) -> Text? {
+  claim if result is some(reply) { reply.size <= 3 * datagram.size }
+
   message = json.parse(datagram) catch _ { return none }
   if message.at("type").as_text() != "preview" { return none }
 
   id = RequestId.of(message.at("id").as_text() else "")
-  json.encode(reply_to(message.root(), id))
+  reply = json.encode(reply_to(message.root(), id))
+  pad_to = reply.size.ceil_div(max_amplification)
+  if datagram.size >= pad_to { return reply }
+
+  refusal = json.encode(Reply.too_short(TooShort { id, pad_to }))
+  if refusal.size <= max_amplification * datagram.size { refusal } else { none }
 }
