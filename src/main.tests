@@ -109,7 +109,7 @@ test "a quantity is split across markets, and a preview uses nothing up" {
         + `"average_price":10.1340,"unfilled_shares":0,"split":[{"market":"EAST",`
     )
     expect reply.contains(`"cost":2022.5000,"fills":[{"offer":0,"price":10.1000,"shares":200}]`)
-    expect reply.ends_with(`"stale":[]}`)
+    expect reply.ends_with(`"is_best":true,"stale":[]}`)
     expect ask(`"quantity":250`) == reply
   })
 }

@@ -28,7 +28,7 @@ data Request is Json {
   limit: Price?,
 }
 
-data Preview is Json { id: RequestId, quote: Quote, stale: List<Name> }
+data Preview is Json { id: RequestId, quote: Quote, is_best: Bool, stale: List<Name> }
 data Invalid is Json { id: RequestId?, message: Text }
 data Busy is Json { id: RequestId }
 data TooShort is Json { id: RequestId?, pad_to: Size }
@@ -48,7 +48,8 @@ fn Request.order(self) -> Order? {
 fn Preview.new(id: RequestId, order: Order, view: View) -> Preview {
   claim is_true_quote(result.quote, order, view.fresh) and result.stale == view.stale
 
-  Preview { id, quote: Quote(search(order, view.fresh)), stale: view.stale }
+  found = search(order, view.fresh)
+  Preview { id, quote: Quote(found.basket), is_best: found.is_best, stale: view.stale }
 }
 
 fn reply_to(message: json.Node, id: RequestId?) -> Reply {

@@ -1,9 +1,9 @@
-import ./market { Money }
-import ./samples { budget, offer, offering, quantity }
+import ./market { Money, Offer }
+import ./samples { budget, offer, offering, quantity, whole }
 
 // Returns the shares that are bought, and their cost.
 fn totals(order: Order, markets: [Snapshot]) -> (Int, Money) {
-  basket = search(order, markets)
+  basket = search(order, markets).basket
   (basket.shares, basket.cost)
 }
 
@@ -17,4 +17,77 @@ test "the cheapest offers are taken first, on any market and in any order" {
 test "nothing is bought when nothing is on offer" {
   expect totals(quantity(5), []) == (0, 0)
   expect totals(budget(5), [offering([], fee: 1)]) == (0, 0)
+}
+
+test "a market is used only if its prices make up for its fee" {
+  markets = [offering([offer(100, 9.9)], fee: 5), offering([offer(100, 10)])]
+  expect totals(quantity(49), markets) == (49, 490)
+  expect totals(quantity(51), markets) == (51, 509.9)
+  expect totals(budget(100), markets) == (10, 100)
+}
+
+test "a cheap offer is passed over if it would leave no room for a lot or a whole offer" {
+  cheap = offering([offer(10, 1)])
+  expect totals(quantity(100), [cheap, offering([offer(500, 2)], lot: 100)]) == (100, 200)
+  expect totals(quantity(100), [cheap, offering([whole(95, 2)])]) == (100, 195)
+}
+
+test "whole offers are combined to fill the order" {
+  markets = [offering([whole(60, 1), whole(50, 2), whole(50, 3), whole(45, 1)])]
+  expect totals(quantity(100), markets) == (100, 250)
+  expect totals(quantity(99), markets) == (95, 145)
+}
+
+// Few enough shares that every split can be listed.
+type Few = Int where 1 <= it <= 6
+type SmallOffers = List<(Few, Few, Bool)> where it.size <= 3
+type SmallLot = Int where 1 <= it <= 3
+data SmallMarket { offers: SmallOffers, fee: Few?, lot: SmallLot }
+type SmallMarkets = List<SmallMarket> where it.size <= 4
+type Amount = Int where 1 <= it <= 60
+data SmallOrder { amount: Amount, is_budget: Bool, limit: Few? }
+
+fn SmallMarket.snapshot(self) -> Snapshot {
+  offers = @offers.map(((shares, price, whole)) => Offer { price: Money(price), shares, whole })
+  offering(offers, fee: Money(@fee else 0), lot: @lot)
+}
+
+fn SmallOrder.order(self) -> Order {
+  limit = @limit.map(price => Money(price))
+  if @is_budget { budget(Money(@amount), limit) } else { quantity(@amount, limit) }
+}
+
+// Every pair of shares and cost that comes from choosing one from each list.
+fn combine(left: [(Int, Int)], right: [(Int, Int)]) -> List<(Int, Int)> {
+  Set.of(left.flat_map(a => right.map(b => (a.0 + b.0, a.1 + b.1)))).keys()
+}
+
+// The model, which lists all that could be bought and picks the best.
+fn best_by_listing(order: SmallOrder, markets: [SmallMarket]) -> (Int, Money) {
+  var purchases: List<(Int, Int)> = [(0, 0)]
+  for market in markets {
+    var here: List<(Int, Int)> = [(0, 0)]
+    for (size, price, is_whole) in market.offers {
+      if order.limit is some(limit) and price > limit { continue }
+      options = List
+        .filled_by(size + 1, n => n)
+        .filter(n => n % market.lot == 0 and (not is_whole or n == 0 or n == size))
+      here = combine(here, options.map(n => (n, n * price)))
+    }
+
+    fee = market.fee else 0
+    purchases = combine(purchases, here.map(((n, cost)) => (n, if n > 0 { cost + fee } else { 0 })))
+  }
+
+  allowed =
+    purchases.filter(((n, cost)) => (if order.is_budget { cost } else { n }) <= order.amount)
+  (shares, least) = allowed.min_by(((n, cost)) => (-n, cost)) else panic("nothing is allowed")
+  (shares, Money(least))
+}
+
+test "the search finds the best of all splits" (order: SmallOrder, markets: SmallMarkets) {
+  snapshots = markets.map(market => market.snapshot())
+  found = search(order.order(), snapshots)
+  expect found.is_best
+  expect (found.basket.shares, found.basket.cost) == best_by_listing(order, markets)
 }

@@ -1,0 +1,145 @@
+// Finds the best way to add to a basket, by working out the least cost of every number of shares.
+//
+// Fees, lots and whole offers make this a knapsack problem. Each offer is cut into pieces that are
+// taken or left, and a table with a cell for each number of shares is updated once for each piece.
+import ./basket { Basket, Place }
+import ./market { max_shares }
+import ./sweep { open_offers }
+
+// The most cells to update for one table. Each takes about a nanosecond and a byte.
+pub const max_work = 16_000_000
+
+// What a market costs in work apart from its pieces, in passes over the table.
+const passes_per_market = 16
+
+// More than any order costs, and small enough that adding any piece's cost still fits an Int.
+const out_of_reach = 1 << 62
+
+// Costs in this module are in Money's smallest unit.
+data Piece { place: Place, shares: Size, cost: Int }
+data Group { fee: Int, pieces: List<Piece> }  // one market's pieces
+
+pub type Knapsack {
+  groups: List<Group>,
+  stride: Size,  // Every piece is a multiple of this, so cell n stands for n times as many shares.
+  cells: Size,
+}
+
+// Returns a number of shares that no addition to the basket exceeds. For a budget, that's what it
+// would buy if there were no fees, lots or whole offers.
+pub fn most_shares(basket: Basket) -> Size {
+  places = open_offers(basket)
+  match basket.order.goal {
+    :quantity(quantity) =>
+      min(quantity - basket.shares, places.sum(place => basket.room_for(place, max_shares)))
+    :budget(budget) => {
+      var cash = budget - basket.cost, total = 0
+      for place in places {
+        price = basket.offer(place).price
+        shares = min(basket.room_for(place, max_shares), cash.units / price.units)
+        cash -= price * shares
+        total += shares
+      }
+
+      total
+    }
+  }
+}
+
+// Pieces of 1, 2, 4 and more steps, and then the rest, can make up any number of steps.
+fn cut(place: Place, shares: Size, step: Size, price: Int) -> List<Piece> {
+  var pieces = List<Piece>(), left = shares, size = step
+  while left > 0 {
+    size = min(size, left)
+    pieces.push(Piece { place, shares: size, cost: price * size })
+    left -= size
+    size *= 2
+  }
+
+  pieces
+}
+
+// Prepares to add at most `reach` shares to the basket.
+pub fn Knapsack.new(basket: Basket, reach: Size) -> Knapsack {
+  places = open_offers(basket)
+  var groups = List<Group>(), stride = 0
+  for market, snapshot in basket.markets {
+    // A market's divisible shares differ only in price, so just the cheapest `reach` can matter.
+    var pieces = List<Piece>(), divisible = 0
+    for place in places.filter(place => place.market == market) {
+      offer = basket.offer(place)
+      shares = basket.room_for(place, if offer.whole { reach } else { reach - divisible })
+      if shares == 0 { continue }
+
+      step = if offer.whole { shares } else { snapshot.lot }
+      pieces += cut(place, shares, step, offer.price.units)
+      stride = stride.gcd(step)
+      if not offer.whole { divisible += shares }
+    }
+
+    if not pieces.is_empty() {
+      groups.push(Group { fee: basket.fee_due(market).units, pieces })
+    }
+  }
+
+  if groups.is_empty() { return Knapsack { groups, stride: 1, cells: 1 } }
+  Knapsack { groups, stride, cells: reach / stride + 1 }
+}
+
+pub fn Knapsack.work(self) -> Int {
+  @cells * @groups.sum(group => group.pieces.size + passes_per_market)
+}
+
+// For each cell, whether the cheapest way to it uses a market, and each of that market's pieces.
+data Choices { uses_market: List<Bool>, uses_piece: List<List<Bool>> }
+
+// Lowers each cost that's above the cost of `cells` fewer plus `extra`, and says which those were.
+fn relax(edit costs: [Int], before: [Int], cells: Size, extra: Int) -> List<Bool> {
+  var is_lowered = List.filled(costs.size, false)
+  for cell in cells..costs.size {
+    candidate = before[cell - cells] + extra
+    is_lowered[cell] = candidate < costs[cell]
+    costs[cell] = min(candidate, costs[cell])
+  }
+
+  is_lowered
+}
+
+fn Knapsack.add_group(self, edit costs: List<Int>, group: Group) -> Choices {
+  var with_market = copy costs, uses_piece = List<List<Bool>>()
+  for piece in group.pieces {
+    before = copy with_market
+    uses_piece.push(relax(edit with_market, before, piece.shares / @stride, piece.cost))
+  }
+
+  Choices { uses_market: relax(edit costs, with_market, 0, group.fee), uses_piece }
+}
+
+// Adds the most shares that are within reach, at the least cost. The basket has to be the one that
+// this was prepared for.
+pub fn Knapsack.fill(self, take basket: Basket) -> Basket {
+  from basket
+
+  var costs = List.filled(@cells, out_of_reach), choices = List<Choices>()
+  costs[0] = 0
+  for group in @groups { choices.push(@add_group(edit costs, group)) }
+
+  cash = match basket.order.goal {
+    :quantity(_) => out_of_reach - 1
+    :budget(budget) => (budget - basket.cost).units
+  }
+
+  var cell = costs.find_last_where(cost => cost <= cash) else panic("buying nothing is free")
+  for at, group in reverse @groups {
+    if not choices[at].uses_market[cell] { continue }
+
+    for index, piece in reverse group.pieces {
+      if choices[at].uses_piece[index][cell] {
+        basket.buy_up_to(piece.place, piece.shares)
+        cell -= piece.shares / @stride
+      }
+    }
+  }
+
+  basket
+}
