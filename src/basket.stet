@@ -72,6 +72,14 @@ pub fn Basket.new(order: Order, markets: [Snapshot]) -> Basket {
   Basket { order, markets, portions: markets.map(market => Portion(market)) }
 }
 
+pub spec fn Basket.is_for(self, order: Order, markets: [Snapshot]) -> Bool {
+  @order == order and @markets == markets
+}
+
+pub fn Basket.is_better_than(self, other: Basket) -> Bool {
+  @shares > other.shares or (@shares == other.shares and @cost < other.cost)
+}
+
 // Where an offer is: its market's position in the basket, and its own in that market's snapshot.
 pub data Place { market: Size, offer: Size }
 
@@ -105,7 +113,7 @@ pub fn Basket.room_for(self, place: Place, wanted: Size) -> Size {
 }
 
 pub fn Basket.buy_up_to(edit self, place: Place, wanted: Size) {
-  claim @order == old @order and @markets == old @markets
+  claim @is_for(old @order, old @markets)
 
   shares = @room_for(place, wanted)
   if shares == 0 { return }

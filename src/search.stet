@@ -3,13 +3,13 @@ import ./basket { Basket }
 import ./knapsack { Knapsack, most_shares }
 import ./market { Snapshot }
 import ./order { Order }
-import ./sweep { open_offers, sweep }
+import ./sweep { improved_sweep, open_offers, sweep }
 
 // `is_best` is false if the order was too large to compare every split.
 pub data Found { basket: Basket, is_best: Bool }
 
 pub fn search(order: Order, markets: [Snapshot], max_work: Int = knapsack.max_work) -> Found {
-  claim result.basket.order == order and result.basket.markets == markets
+  claim result.basket.is_for(order, markets)
 
   empty = Basket(order, markets)
   everything = Knapsack(empty, most_shares(empty))
@@ -17,5 +17,44 @@ pub fn search(order: Order, markets: [Snapshot], max_work: Int = knapsack.max_wo
     return Found { basket: everything.fill(empty), is_best: true }
   }
 
-  Found { basket: sweep(empty, open_offers(empty)), is_best: false }
+  // A sweep that falls a few shares short can lose to a dear one that happens to fit, and still be
+  // the better start. So both are refined.
+  plain = refine(sweep(empty, open_offers(empty)), max_work / 2)
+  improved = refine(improved_sweep(empty), max_work / 2)
+  Found { basket: if improved.is_better_than(plain) { improved } else { plain }, is_best: false }
+}
+
+// Returns the basket without its dearest shares on each market, up to `allowance` of them on each.
+fn without_dearest(take basket: Basket, allowance: Size) -> Basket {
+  var kept = Basket(basket.order, basket.markets)
+  var allowances = List.filled(basket.markets.size, allowance)
+  for place in reverse open_offers(kept) {
+    taken = basket.taken(place)
+    step = if basket.offer(place).whole { taken } else { basket.markets[place.market].lot }
+    if taken == 0 { continue }
+
+    returned = min(taken, allowances[place.market] / step * step)
+    allowances[place.market] -= returned
+    kept.buy_up_to(place, taken - returned)
+  }
+
+  kept
+}
+
+// Gives back as much of a rough basket as `max_work` allows, and chooses that part exactly. The
+// same shares can be chosen again, so the result is never worse.
+fn refine(take rough: Basket, max_work: Int) -> Basket {
+  claim result.is_for(old rough.order, old rough.markets)
+
+  markets_used = rough.portions.count(portion => portion.shares > 0)
+  var reach = most_shares(Basket(rough.order, rough.markets))
+  while reach > 0 {
+    // Half of the reach is left for shares that the rough basket didn't find.
+    kept = without_dearest(rough, reach / 2 / max(markets_used, 1))
+    rest = Knapsack(kept, min(reach, most_shares(kept)))
+    if rest.work() <= max_work { return rest.fill(kept) }
+    reach /= 2
+  }
+
+  rough
 }

@@ -91,3 +91,51 @@ test "the search finds the best of all splits" (order: SmallOrder, markets: Smal
   expect found.is_best
   expect (found.basket.shares, found.basket.cost) == best_by_listing(order, markets)
 }
+
+// A small limit on work sends these small orders down the path for large ones.
+test "a limited search is honest about being best, and never loses to cheapest first" (
+  order: SmallOrder,
+  markets: SmallMarkets,
+  max_work: u8,
+) {
+  snapshots = markets.map(market => market.snapshot())
+  found = search(order.order(), snapshots, max_work)
+  if found.is_best {
+    expect (found.basket.shares, found.basket.cost) == best_by_listing(order, markets)
+  }
+
+  empty = Basket(order.order(), snapshots)
+  expect not sweep(empty, open_offers(empty)).is_better_than(found.basket)
+}
+
+// Like `totals`, for an order that's too large to search exactly.
+fn large_totals(order: Order, markets: [Snapshot]) -> (Int, Money) {
+  found = search(order, markets, max_work: 100_000)
+  expect not found.is_best
+  (found.basket.shares, found.basket.cost)
+}
+
+test "a large order makes room for a large whole offer" {
+  markets = [offering([offer(50_001, 1)]), offering([whole(990_000, 2)])]
+  expect large_totals(quantity(1_000_000), markets) == (1_000_000, 1_990_000)
+}
+
+test "a large order doesn't pay a fee that outweighs the saving" {
+  markets = [offering([offer(50_000, 0.99)], fee: 1000), offering([offer(9_000_000, 1)])]
+  expect large_totals(quantity(1_000_000), markets) == (1_000_000, 1_000_000)
+  expect large_totals(budget(1_000_000), markets) == (1_000_000, 1_000_000)
+}
+
+test "a large order is filled to the last share" {
+  markets = [offering([offer(137, 1)]), offering([offer(9_000_000, 2)], lot: 100)]
+  expect large_totals(quantity(1_000_010), markets) == (1_000_010, 1_999_910)
+}
+
+test "the largest numbers don't overflow" {
+  markets = List.filled(16, offering(List.filled(2, offer(100_000_000, 2_000_000)), fee: 1_000_000))
+  expect large_totals(quantity(100_000_000), markets) == (100_000_000, 200_000_001_000_000)
+  expect large_totals(budget(1_000_000_000_000), markets) == (499_999, 999_999_000_000)
+
+  pennies = List.filled(16, offering(List.filled(2, offer(100_000_000, 0.0001))))
+  expect large_totals(budget(1_000_000_000_000), pennies) == (3_200_000_000, 320_000)
+}
