@@ -139,3 +139,10 @@ test "the largest numbers don't overflow" {
   pennies = List.filled(16, offering(List.filled(2, offer(100_000_000, 0.0001))))
   expect large_totals(budget(1_000_000_000_000), pennies) == (3_200_000_000, 320_000)
 }
+
+// Offers of 32 shares are cut into the most pieces that 2,000 shares on a full market can be.
+test "an order of 2,000 shares is searched exactly on the hardest full books" {
+  markets = List.filled(16, offering(List.filled(64, offer(32, 10)), fee: 1))
+  found = search(quantity(2000), markets)
+  expect found.is_best and found.basket.cost == 20_001
+}

@@ -1,0 +1,142 @@
+#!/usr/bin/env python3
+"""Runs the built server on real sockets, with the largest books and orders and under a flood.
+
+Each quote is checked against the snapshots with Python's own decimals.
+"""
+import hmac
+import json
+import os
+import random
+import socket
+import subprocess
+import time
+from datetime import datetime, timezone
+from decimal import Decimal
+
+KEY = "a-key-just-for-this-test"
+PREVIEW_PORT = int(os.environ["PORT"])
+FEED_PORT = PREVIEW_PORT + 1
+MARKETS = [f"M{n:02}".ljust(24, "X") for n in range(16)]
+MAX_DATAGRAM = 65507
+
+
+def connect(port):
+    client = socket.socket(socket.AF_INET, socket.SOCK_DGRAM)
+    client.connect(("127.0.0.1", port))
+    client.settimeout(10)
+    return client
+
+
+def exchange(port, datagram):
+    with connect(port) as client:
+        client.send(datagram)
+        return json.loads(client.recv(MAX_DATAGRAM), parse_float=Decimal)
+
+
+def publish(symbol, make_terms):
+    """Gives every market a snapshot of the symbol, and returns them by market."""
+    books = {}
+    for market in MARKETS:
+        as_of = datetime.now(timezone.utc).isoformat()
+        body = json.dumps({"market": market, "symbol": symbol, "as_of": as_of, **make_terms()})
+        signature = hmac.new(KEY.encode(), body.encode(), "sha256").hexdigest()
+        receipt = exchange(FEED_PORT, f"{signature} {body}".encode())
+        assert receipt["status"] == "stored", receipt
+        books[market] = json.loads(body, parse_float=Decimal)
+    return books
+
+
+def request(symbol, order):
+    return json.dumps({"type": "preview", "id": "i" * 64, "symbol": symbol, **order}).encode()
+
+
+def check(quote, order, books):
+    shares = cost = 0
+    assert len({leg["market"] for leg in quote["split"]}) == len(quote["split"])
+    for leg in quote["split"]:
+        book = books[leg["market"]]
+        assert len({fill["offer"] for fill in leg["fills"]}) == len(leg["fills"])
+        cost += book["fee"]
+        for fill in leg["fills"]:
+            offer = book["offers"][fill["offer"]]
+            assert 0 < fill["shares"] <= offer["shares"] and fill["shares"] % book["lot"] == 0
+            assert fill["shares"] == offer["shares"] or not offer.get("whole")
+            assert fill["price"] == offer["price"] <= order.get("limit", offer["price"])
+            shares += fill["shares"]
+            cost += fill["shares"] * offer["price"]
+
+    assert (quote["shares"], quote["cost"]) == (shares, cost)
+    if "quantity" in order:
+        assert quote["unfilled_shares"] == order["quantity"] - shares >= 0
+    else:
+        assert quote["unspent_budget"] == order["budget"] - cost >= 0
+
+
+def preview(symbol, order, books):
+    started = time.monotonic()
+    reply = exchange(PREVIEW_PORT, request(symbol, order).ljust(MAX_DATAGRAM))
+    elapsed = time.monotonic() - started
+    assert reply["status"] == "ok" and reply["stale"] == [], reply
+    check(reply["quote"], order, books)
+    print(f"{symbol} {order}: {elapsed * 1000:.0f} ms, is_best {reply['is_best']}")
+    return reply
+
+
+def random_terms(rng, most_shares, whole_odds):
+    offers = [
+        {
+            "price": rng.randint(1_000_000, 1_010_000) / 10_000,
+            "shares": rng.randint(1, most_shares),
+            "whole": rng.random() < whole_odds,
+        }
+        for _ in range(64)
+    ]
+    return {"fee": rng.randint(0, 500) / 100, "lot": rng.choice([1, 1, 10, 100]), "offers": offers}
+
+
+def try_full_books():
+    rng = random.Random(1)
+    for symbol, most_shares, whole_odds in [("MIXED", 900, 0.2), ("BLOCKS", 10**6, 1), ("DEEP", 10**8, 0)]:
+        books = publish(symbol, lambda: random_terms(rng, most_shares, whole_odds))
+        for quantity in [100, 1000, 5001, 100_001, 10**8]:
+            preview(symbol, {"quantity": quantity}, books)
+            preview(symbol, {"budget": quantity * 100, "limit": 100.5}, books)
+        preview(symbol, {"budget": 10**12}, books)
+
+
+def try_longest_reply():
+    """Every offer is used, and the prices and the sizes have as many digits as they can together."""
+    offers = [{"price": 1_999_999.9999, "shares": 10**8 // 1024}] * 64
+    books = publish("LONGEST", lambda: {"fee": 10**6, "lot": 1, "offers": offers})
+    reply = preview("LONGEST", {"quantity": 10**8}, books)
+    assert sum(len(leg["fills"]) for leg in reply["quote"]["split"]) == 1024
+
+
+def try_flood():
+    """The feed is still heard during a flood of hard orders, and previews work again after it."""
+    with connect(PREVIEW_PORT) as flooder:
+        for n in range(2000):
+            flooder.send(request("MIXED", {"quantity": 100_001}))
+            if n % 100 == 0:
+                books = publish("CALM", lambda: {"fee": 1, "lot": 1, "offers": [{"price": 2, "shares": 9}]})
+    time.sleep(2)
+    assert preview("CALM", {"quantity": 9}, books)["quote"]["cost"] == 19
+
+
+def main():
+    command = [os.environ["PROGRAM"], "--max-age", "10m"]
+    command += ["--listen", f"127.0.0.1:{PREVIEW_PORT}", "--feed", f"127.0.0.1:{FEED_PORT}"]
+    command += [f"--market={market}" for market in MARKETS]
+    server = subprocess.Popen(command, env={**os.environ, "FEED_KEY": KEY}, stdout=subprocess.PIPE)
+    try:
+        assert server.stdout.readline() == b"ready\n"
+        try_full_books()
+        try_longest_reply()
+        try_flood()
+        server.terminate()
+        assert server.wait(10) == 0
+    finally:
+        server.kill()
+
+
+main()
