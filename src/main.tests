@@ -123,6 +123,15 @@ test "a budget and a limit price are kept" {
   })
 }
 
+test "a very large order is answered, and says that its split may not be the best" {
+  with_server(() => {
+    _ = publish(snapshot("EAST", `"fee":1,"lot":1,"offers":[{"price":2,"shares":9000000}]`))
+    reply = ask(`"quantity":5000000`)
+    expect reply.contains(`"shares":5000000,"cost":10000001.0000,`)
+    expect reply.contains(`"is_best":false`)
+  })
+}
+
 test "a market that falls silent is left out and named, until it speaks again" {
   with_server(() => {
     expect ask(`"quantity":250`).ends_with(`"stale":["EAST","WEST"]}`)

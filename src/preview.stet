@@ -7,7 +7,7 @@ import ./board { SharedBoard, View }
 import ./market { Name, Price, Shares }
 import ./order { Budget, Order }
 import ./quote { Quote, is_true_quote }
-import ./search { search }
+import ./search { is_quick, search }
 
 // A reply that took longer would show old prices, and the app may have given up on it.
 const deadline = 1s
@@ -61,8 +61,9 @@ fn reply_to(message: json.Node, id: RequestId?) -> Reply {
   order = request.order()
     else return :invalid(Invalid { id, message: "give either a quantity or a budget" })
   view = shared_state.read(SharedBoard, board => board.view(request.symbol, Clock.now()))
+  if is_quick(order, view.fresh) { return :ok(Preview(request.id, order, view)) }
 
-  // The search runs on another thread, so that it doesn't hold up the feed.
+  // A long search waits for another thread, so that it holds up neither the feed nor small orders.
   preview = tasks.limit_waits(deadline, () => cores.compute(() => Preview(request.id, order, view)))
   :ok(preview else return :busy(Busy { id: request.id }))
 }

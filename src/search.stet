@@ -24,6 +24,12 @@ pub fn search(order: Order, markets: [Snapshot], max_work: Int = knapsack.max_wo
   Found { basket: if improved.is_better_than(plain) { improved } else { plain }, is_best: false }
 }
 
+// Whether `search` would take only a fraction of a millisecond, as it does for most orders.
+pub fn is_quick(order: Order, markets: [Snapshot]) -> Bool {
+  empty = Basket(order, markets)
+  Knapsack(empty, most_shares(empty)).work() <= knapsack.max_work / 50
+}
+
 // Returns the basket without its dearest shares on each market, up to `allowance` of them on each.
 fn without_dearest(take basket: Basket, allowance: Size) -> Basket {
   var kept = Basket(basket.order, basket.markets)

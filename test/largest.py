@@ -113,14 +113,23 @@ def try_longest_reply():
 
 
 def try_flood():
-    """The feed is still heard during a flood of hard orders, and previews work again after it."""
+    """While large orders pile up, the feed and small orders are still answered."""
+    terms = {"fee": 1, "lot": 1, "offers": [{"price": 2, "shares": 9}]}
     with connect(PREVIEW_PORT) as flooder:
-        for n in range(2000):
-            flooder.send(request("MIXED", {"quantity": 100_001}))
-            if n % 100 == 0:
-                books = publish("CALM", lambda: {"fee": 1, "lot": 1, "offers": [{"price": 2, "shares": 9}]})
-    time.sleep(2)
-    assert preview("CALM", {"quantity": 9}, books)["quote"]["cost"] == 19
+        for _ in range(40):
+            for _ in range(100):
+                flooder.send(request("MIXED", {"quantity": 100_001}))
+            books = publish("CALM", lambda: terms)
+            assert preview("CALM", {"quantity": 9}, books)["quote"]["cost"] == 19
+
+        # These requests weren't padded, so one that was searched is too short for its quote.
+        flooder.settimeout(2)
+        statuses = set()
+        try:
+            while True:
+                statuses.add(json.loads(flooder.recv(MAX_DATAGRAM))["status"])
+        except socket.timeout:
+            assert statuses and statuses <= {"too_short", "busy"}, statuses
 
 
 def main():
