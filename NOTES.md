@@ -25,3 +25,13 @@ The spec leaves these open. Each has the answer that the program gives today.
 6. When the reply says that its split is the best, no other gets me more shares, or as many for less.
 7. Only the feed can change the offers. A preview changes nothing, and a late or repeated snapshot
    never replaces a newer one.
+
+## Other rules
+- All markets trade in one currency, and nothing is rounded to cents.
+- A stock that no market has sent isn't an error. Its quote is empty, and every market is stale. To
+  say that it has nothing on offer, a market sends a snapshot with no offers.
+- After a restart, every market is stale until its next snapshot.
+- An invalid snapshot leaves the market's last one in use until that goes stale.
+- If the server's clock is set back, a snapshot that's now over a second ahead counts as stale, and
+  any fresh one replaces it.
+- Among equally good splits, the same snapshots and the same order of `--market` give the same one.
