@@ -175,6 +175,15 @@ test "a short request is told how much padding its reply needs" {
   })
 }
 
+test "a request with no id is refused, however short it is" {
+  with_server(() => {
+    no_id = `{"type":"preview","symbol":"ACME","quantity":1}`
+    expect send("app", preview_port, no_id.pad_end(100))
+      .starts_with(`{"status":"invalid","message"`)
+    expect status_of(send("app", preview_port, `{"type":"preview"}`)) == "invalid"
+  })
+}
+
 test "a datagram that isn't a request gets no reply, and nor does a reply" {
   with_server(() => {
     strays: List<Text> = [

@@ -7,6 +7,7 @@ import hmac
 import json
 import os
 import random
+import select
 import socket
 import subprocess
 import time
@@ -96,7 +97,8 @@ def random_terms(rng, most_shares, whole_odds):
 
 def try_full_books():
     rng = random.Random(1)
-    for symbol, most_shares, whole_odds in [("MIXED", 900, 0.2), ("BLOCKS", 10**6, 1), ("DEEP", 10**8, 0)]:
+    kinds = [("MIXED", 900, 0.2), ("BLOCKS", 10**6, 1), ("DEEP", 10**8, 0)]
+    for symbol, most_shares, whole_odds in kinds:
         books = publish(symbol, lambda: random_terms(rng, most_shares, whole_odds))
         for quantity in [100, 1000, 5001, 100_001, 10**8]:
             preview(symbol, {"quantity": quantity}, books)
@@ -105,31 +107,38 @@ def try_full_books():
 
 
 def try_longest_reply():
-    """Every offer is used, and the prices and the sizes have as many digits as they can together."""
+    """Every offer is used, with as many digits as its price and size can have together."""
     offers = [{"price": 1_999_999.9999, "shares": 10**8 // 1024}] * 64
     books = publish("LONGEST", lambda: {"fee": 10**6, "lot": 1, "offers": offers})
     reply = preview("LONGEST", {"quantity": 10**8}, books)
     assert sum(len(leg["fills"]) for leg in reply["quote"]["split"]) == 1024
 
 
+def waiting_statuses(client):
+    statuses = set()
+    while select.select([client], [], [], 0)[0]:
+        statuses.add(json.loads(client.recv(MAX_DATAGRAM))["status"])
+    return statuses
+
+
 def try_flood():
-    """While large orders pile up, the feed and small orders are still answered."""
+    """Large orders pile up until some are turned away, while the feed and small orders work."""
     terms = {"fee": 1, "lot": 1, "offers": [{"price": 2, "shares": 9}]}
+    statuses = set()
+    deadline = time.monotonic() + 30
     with connect(PREVIEW_PORT) as flooder:
-        for _ in range(40):
+        while statuses != {"too_short", "busy"}:
+            assert time.monotonic() < deadline, statuses
             for _ in range(100):
                 flooder.send(request("MIXED", {"quantity": 100_001}))
             books = publish("CALM", lambda: terms)
             assert preview("CALM", {"quantity": 9}, books)["quote"]["cost"] == 19
 
-        # These requests weren't padded, so one that was searched is too short for its quote.
-        flooder.settimeout(2)
-        statuses = set()
-        try:
-            while True:
-                statuses.add(json.loads(flooder.recv(MAX_DATAGRAM))["status"])
-        except socket.timeout:
-            assert statuses and statuses <= {"too_short", "busy"}, statuses
+            # These requests aren't padded, so one that was searched is too short for its quote.
+            statuses |= waiting_statuses(flooder)
+
+    time.sleep(2)
+    try_longest_reply()
 
 
 def main():
