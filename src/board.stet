@@ -40,8 +40,63 @@ fn is_fresh(as_of: Moment, now: Moment, max_age: Duration) -> Bool {
 pub type Outcome = stored | superseded | stale | from_the_future | unknown_market | full
 pub Outcome is Json
 
+// The snapshot that a preview would use. The rule is written out again, so that a slip in
+// `is_fresh` breaks a claim.
+spec fn Board.in_use(self, symbol: Str, market: Str, now: Moment) -> Snapshot? {
+  held = try @snapshots.get((symbol, market))
+  if now - @max_age <= held.as_of <= now + 1s { held } else { none }
+}
+
+// What becomes of a snapshot, if there's room for it.
+spec fn Board.outcome_of(self, snapshot: Snapshot, now: Moment) -> Outcome {
+  if not @markets.has(snapshot.market) { return :unknown_market }
+  if snapshot.as_of > now + 1s { return :from_the_future }
+  if snapshot.as_of < now - @max_age { return :stale }
+  held = @in_use(snapshot.symbol, snapshot.market, now) else return :stored
+  if held.as_of >= snapshot.as_of { :superseded } else { :stored }
+}
+
+// The board is as it was, except that it may have lost snapshots that weren't in use.
+spec fn Board.keeps_all_in_use(self, was: Board, now: Moment) -> Bool {
+  identical(self, Board { ..was, snapshots: @snapshots }) and every key: (Text, Text) {
+    @snapshots.get(key) == was.snapshots.get(key)
+      or (not @snapshots.has(key) and was.in_use(key.0, key.1, now) is none)
+  }
+}
+
+fn Board.drop_stale(edit self, now: Moment) {
+  claim @keeps_all_in_use(old self, now)
+
+  for key in @snapshots.keys_where((_, held) => not is_fresh(held.as_of, now, @max_age)) {
+    // A proof knows nothing of what `keys_where` returns, so each row is looked at again.
+    if not is_fresh(@snapshots.at(key).as_of, now, @max_age) { @snapshots.remove(key) }
+  }
+}
+
 // Keeps a snapshot in place of its market's last one for that stock.
 pub fn Board.store(edit self, take snapshot: Snapshot, now: Moment) -> Outcome {
+  spec sent = old snapshot
+  spec was = old self
+
+  // A snapshot that should be stored is, unless it would add to a board that has no room.
+  claim result == was.outcome_of(sent, now) or result == :full
+  claim if result == :full {
+    was.outcome_of(sent, now) == :stored
+      and not was.snapshots.has((sent.symbol, sent.market))
+      and @snapshots.size() >= @capacity
+  }
+
+  // A stored snapshot is the one that's then in use, and all other markets and stocks keep theirs.
+  claim every symbol: Name {
+    every market: Name {
+      is_replaced = result == :stored and symbol == sent.symbol and market == sent.market
+      @in_use(symbol, market, now)
+        == if is_replaced { some(sent) } else { was.in_use(symbol, market, now) }
+    }
+  }
+
+  claim identical(self, Board { ..was, snapshots: @snapshots })
+
   // A snapshot that's in use is only ever replaced by a newer one.
   claim if (old self).snapshots.get((old snapshot.symbol, old snapshot.market)) is some(held) {
     if held.as_of >= old snapshot.as_of and held.as_of <= now + 1s { result != :stored }
@@ -59,8 +114,7 @@ pub fn Board.store(edit self, take snapshot: Snapshot, now: Moment) -> Outcome {
     // If our clock was set back, the held one can be too far ahead to use, and has to give way.
     if held.as_of >= snapshot.as_of and is_fresh(held.as_of, now, @max_age) { return :superseded }
   } else if @snapshots.size() >= @capacity {
-    stale_keys = @snapshots.keys_where((_, held) => not is_fresh(held.as_of, now, @max_age))
-    for stale_key in stale_keys { @snapshots.remove(stale_key) }
+    @drop_stale(now)
     if @snapshots.size() >= @capacity { return :full }
   }
 
@@ -72,10 +126,6 @@ pub fn Board.store(edit self, take snapshot: Snapshot, now: Moment) -> Outcome {
 pub type View { pub readonly fresh: List<Snapshot>, pub readonly stale: List<Name> }
   claim are_different(@fresh)
 
-spec fn Board.has_recent(self, symbol: Name, market: Name, now: Moment) -> Bool {
-  @snapshots.get((symbol, market)) is some(held) and now - @max_age <= held.as_of <= now + 1s
-}
-
 // A market that has sent nothing for the stock counts as stale. So after a restart, one whose feed
 // is down is still named.
 pub fn Board.view(self, symbol: Name, now: Moment) -> View {
@@ -83,9 +133,10 @@ pub fn Board.view(self, symbol: Name, now: Moment) -> View {
     snapshot.symbol == symbol and now - @max_age <= snapshot.as_of <= now + 1s
   }
 
-  claim result.stale == @markets.filter(name => not @has_recent(symbol, name, now))
+  claim result.fresh == @markets.filter_map(name => @in_use(symbol, name, now))
+  claim result.stale == @markets.filter(name => @in_use(symbol, name, now) is none)
   claim result.fresh.map(snapshot => snapshot.market)
-    == @markets.filter(name => @has_recent(symbol, name, now))
+    == @markets.filter(name => @in_use(symbol, name, now) is not none)
 
   var fresh = List<Snapshot>(), stale = List<Name>()
   for at, name in @markets {

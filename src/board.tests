@@ -1,3 +1,6 @@
+import ./market { Offers }
+import ./samples { offer }
+
 const noon = Moment.from_seconds(1_800_000_000)
 
 fn empty_board() -> Board { Board { markets: ["EAST", "WEST"], max_age: 5s } }
@@ -49,4 +52,55 @@ test "a market is stale unless its snapshot of that stock is recent" {
   expect board.view("ACME", noon + 5s + 1us).stale == ["EAST", "WEST"]
   expect board.view("ACME", noon - 1h).stale == ["EAST", "WEST"]
   expect board.view("BOLT", noon).stale == ["EAST", "WEST"]
+}
+
+// Few enough of each that steps often meet, and that a board with room for two fills up.
+type Market = east | west
+type Symbol = acme | bolt
+type Seconds = Int where -2 <= it <= 6
+type Step = send(Market, Symbol, age: Seconds, has_offers: Bool) | move_clock(Seconds)
+
+// The model, which keeps a plain list. It looks for room only when it has none, as the board does,
+// since a stale snapshot comes back into use if the clock is set back.
+type PlainBoard { held: List<Snapshot> = [], now: Moment = noon }
+
+fn PlainBoard.usable(self) -> List<Snapshot> {
+  @held.filter(held => -1s <= @now - held.as_of <= 5s)
+}
+
+fn PlainBoard.store(edit self, sent: Snapshot) -> Outcome {
+  if @now - sent.as_of > 5s { return :stale }
+  if @now - sent.as_of < -1s { return :from_the_future }
+  rivals = @usable().filter(held => held.market == sent.market and held.symbol == sent.symbol)
+  if rivals.any(held => held.as_of >= sent.as_of) { return :superseded }
+
+  @held.retain(held => held.market != sent.market or held.symbol != sent.symbol)
+  if @held.size == 2 { @held = @usable() }
+  if @held.size == 2 { return :full }
+  @held.push(sent)
+  :stored
+}
+
+test "a board agrees with a plain list of snapshots" (steps: List<Step>) {
+  var board = Board { ..empty_board(), capacity: 2 }, model = PlainBoard {}
+  for at, step in steps {
+    match step {
+      :move_clock(seconds) => model.now += Duration.from_seconds(seconds)
+      :send(market, symbol, age, has_offers) => {
+        as_of = model.now - Duration.from_seconds(age)
+        offers: Offers = if has_offers { [offer(at + 1, 10)] } else { [] }
+        sent = Snapshot {
+          ..snapshot(market.name.upper_ascii(), as_of, symbol.name.upper_ascii()),
+          offers,
+        }
+
+        expect board.store(sent, model.now) == model.store(sent)
+      }
+    }
+
+    for symbol in ["ACME", "BOLT"] {
+      usable = model.usable().filter(held => held.symbol == symbol)
+      expect board.view(symbol, model.now).fresh == usable.sorted_by(held => held.market[..])
+    }
+  }
 }

@@ -145,6 +145,16 @@ test "a market that falls silent is left out and named, until it speaks again" {
   })
 }
 
+test "a snapshot with no offers withdraws its own market's, and an invalid one withdraws none" {
+  with_server(() => {
+    publish_both()
+    expect status_of(publish(snapshot("EAST", no_offers))) == "stored"
+    expect status_of(publish(snapshot("WEST", `"fee":0,"lot":0,"offers":[]`))) == "invalid"
+    reply = ask(`"quantity":250`)
+    expect reply.contains(`"shares":200,"cost":2022.5000,`) and reply.ends_with(`"stale":[]}`)
+  })
+}
+
 test "an invalid request is refused with its id and the reason" {
   (terms, reason) = each(
     (`"limit":10`, "either a quantity or a budget"),
