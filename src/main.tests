@@ -120,6 +120,8 @@ test "a budget and a limit price are kept" {
     expect ask(`"budget":100`).contains(`"shares":9,"cost":91.0000,`)
     expect ask(`"budget":100`).contains(`"unspent_budget":9.0000,`)
     expect ask(`"quantity":250,"limit":10.1`).contains(`"unfilled_shares":20,`)
+    expect ask(`"budget":1000,"limit":10`).contains(`"shares":30,"cost":301.0000,`)
+    expect ask(`"budget":1000,"limit":9.9999`).contains(`"shares":0,"cost":0.0000,`)
   })
 }
 
@@ -228,6 +230,24 @@ test "when snapshots and previews race, each preview sees one snapshot, and the 
     }
 
     expect ask(`"quantity":1`).contains(`"cost":10.0000,"fees"`)
+  })
+}
+
+test "apps that ask at the same time each get the quote for their own order" {
+  with_server(() => {
+    _ = publish(snapshot("EAST", `"fee":1,"lot":1,"offers":[{"price":2,"shares":9000000}]`))
+
+    // The first is answered at once, and the others on another thread.
+    quantities = [7, 20_000, 30_000]
+    replies = simulate(only: [], () => tasks.map_index(3, i => {
+      datagram = request("\"quantity\":{quantities[i]}").replace("r1", "order-{i}")
+      send("app-{i}", preview_port, datagram.pad_end(1200))
+    }))
+
+    for i, reply in replies {
+      expect json.parse(reply).at("id").text() == "order-{i}"
+      expect reply.contains("\"shares\":{quantities[i]},\"cost\":{2 * quantities[i] + 1}.0000,")
+    }
   })
 }
 

@@ -3,7 +3,7 @@ import cores
 import json { Json }
 import shared_state
 import tasks
-import ./board { SharedBoard, View }
+import ./board { Board, SharedBoard, View }
 import ./market { Name, Price, Shares }
 import ./order { Budget, Order }
 import ./quote { Quote, is_true_quote }
@@ -45,27 +45,69 @@ fn Request.order(self) -> Order? {
   }
 }
 
+// The order has the request's own quantity or budget, and its limit.
+spec fn Request.asks_for(self, order: Order) -> Bool {
+  order.limit == @limit and match order.goal {
+    :quantity(quantity) => @quantity == quantity and @budget is none
+    :budget(budget) => @budget == budget and @quantity is none
+  }
+}
+
+spec fn Preview.is_true(self, order: Order, view: View) -> Bool {
+  is_true_quote(@quote, order, view.fresh) and @stale == view.stale
+}
+
 fn Preview.new(id: RequestId, order: Order, view: View) -> Preview {
-  claim is_true_quote(result.quote, order, view.fresh) and result.stale == view.stale
+  claim result.id == id and result.is_true(order, view)
 
   found = search(order, view.fresh)
   Preview { id, quote: Quote(found.basket), is_best: found.is_best, stale: view.stale }
 }
 
-fn reply_to(message: json.Node, id: RequestId?) -> Reply {
+fn Request.reply(self) -> Reply {
+  // A quote is true to this request, and to the board as it stands when the clock is read.
+  claim if result is :ok(preview) {
+    preview.id == @id
+      and any Board.view(_, symbol, now) returned view {
+        symbol == @symbol
+          and Clock.now returned now
+          and any order: Order { @asks_for(order) and preview.is_true(order, view) }
+      }
+  }
+
+  // Every request for just a quantity or just a budget gets a quote, unless it's a large one.
+  claim match result {
+    :ok(_) => true
+    :invalid(_) => (@quantity is none) == (@budget is none)
+    :busy(busy) => busy.id == @id and is_quick returned false
+    :too_short(_) => false
+  }
+
+  order = @order()
+    else return :invalid(Invalid { id: @id, message: "give either a quantity or a budget" })
+  view = shared_state.read(SharedBoard, board => board.view(@symbol, Clock.now()))
+  if is_quick(order, view.fresh) { return :ok(Preview(@id, order, view)) }
+
+  // A long search waits for another thread, so that it holds up neither the feed nor small orders.
+  preview = tasks.limit_waits(deadline, () => cores.compute(() => Preview(@id, order, view)))
+  prove if preview is some(made) { made.id == @id and made.is_true(order, view) }
+  :ok(preview else return :busy(Busy { id: @id }))
+}
+
+fn reply_to(datagram: [u8], id: RequestId?) -> Reply {
+  // A valid request is answered just as it was sent, and anything else is refused.
+  claim if json.decode_strict<Request>(datagram) returns request {
+    Request.reply(request) returned result
+  } else {
+    result is :invalid(_)
+  }
+
   // Strict, since a misspelled "limit" would otherwise mean that there's no limit.
-  request = message.decode_strict<Request>() catch e {
+  request = json.decode_strict<Request>(datagram) catch e {
     return :invalid(Invalid { id, message: e.public_message() })
   }
 
-  order = request.order()
-    else return :invalid(Invalid { id, message: "give either a quantity or a budget" })
-  view = shared_state.read(SharedBoard, board => board.view(request.symbol, Clock.now()))
-  if is_quick(order, view.fresh) { return :ok(Preview(request.id, order, view)) }
-
-  // A long search waits for another thread, so that it holds up neither the feed nor small orders.
-  preview = tasks.limit_waits(deadline, () => cores.compute(() => Preview(request.id, order, view)))
-  :ok(preview else return :busy(Busy { id: request.id }))
+  request.reply()
 }
 
 // Returns none, for no reply, unless the datagram says that it's a request. No reply says so, or
@@ -73,11 +115,23 @@ fn reply_to(message: json.Node, id: RequestId?) -> Reply {
 pub fn answer(datagram: [u8]) -> Text? {
   claim if result is some(reply) { reply.size <= 3 * datagram.size }
 
+  // What's sent is the reply to this datagram if that fits, and else the padding that it needs.
+  claim if result is not none { reply_to returned _ }
+  claim every reply_to(asked, id) returned reply {
+    pad_to = json.encode(reply).size.ceil_div(3)
+    asked == datagram
+      and if datagram.size >= pad_to {
+        result is some(text) and json.spells(text, reply)
+      } else {
+        result is not some(text) or json.spells(text, Reply.too_short(TooShort { id, pad_to }))
+      }
+  }
+
   message = json.parse(datagram) catch _ { return none }
   if message.at("type").as_text() != "preview" { return none }
 
   id = RequestId.of(message.at("id").as_text() else "")
-  reply = json.encode(reply_to(message.root(), id))
+  reply = json.encode(reply_to(datagram, id))
   pad_to = reply.size.ceil_div(max_amplification)
   if datagram.size >= pad_to { return reply }
 
