@@ -3,3 +3,8 @@ stet 55 sha384:26ddffcae810c9e652173bd82c143449b901fbec22662ef3d37be99e9c436ea6b
 // All that this program may access. If its code needs more, stet check says what to add.
 limits src/main.stet
   may listen on $--listen, $--feed
+
+  // There's one board, which only the feed changes, and only the feed's side sees the key.
+  only src/main may use src/board.new, settings
+  only src/feed may use src/board.Board.store
+  only src/main, src/feed may use settings.Secret.expose

@@ -4,6 +4,7 @@ import io
 import net
 import serving
 import settings
+import shared_state
 import tasks
 import ./board { Markets, MaxAge, SharedBoard }
 import ./datagrams
@@ -19,6 +20,13 @@ data Options is cli.Cli {
   feed: net.Address,     // where the feed sends snapshots
   market: Markets,       // a market to buy on; give it once for each
   max_age: MaxAge = 5s,  // the age after which a snapshot is stale
+}
+
+// Only the feed can change the board, and it's held to the key in FEED_KEY.
+claim never uses shared_state.change except [feed.answer]
+
+claim before feed.answer(_, key) {
+  any settings.secret(name) returned some(secret) { name == "FEED_KEY" and identical(key, secret) }
 }
 
 // The exit code is 2 for a bad option, and 1 for any other failure.

@@ -12,10 +12,10 @@ const preview_port: net.Port = 8091
 const feed_port: net.Port = 8090
 const feed_key = "sixteen-byte-key"
 
-fn with_server(scenario: fn()) {
+fn with_server(key: Str = feed_key, scenario: fn()) {
   scenarios.run(
     main,
-    settings: "FEED_KEY={feed_key} {addresses} --market EAST --market WEST".words().list(),
+    settings: "FEED_KEY={key} {addresses} --market EAST --market WEST".words().list(),
     scenario,
   )
 }
@@ -207,6 +207,31 @@ test "a datagram that isn't a request gets no reply, and nor does a reply" {
     ]
     for stray in strays { expect send("app", preview_port, stray) == "" }
   })
+}
+
+// Returns what both ports say to all kinds of datagram, if the feed has this key.
+fn replies_under(key: Str) -> List<Text> {
+  var replies = List<Text>()
+  with_server(key, () => {
+    good = snapshot("EAST", `"fee":1,"lot":1,"offers":[{"price":10,"shares":30}]`)
+    for body in [good, good, snapshot("NORTH", no_offers), snapshot("EAST", `"fee":-1`)] {
+      replies.push(send("feed", feed_port, signed(body, key)))
+      replies.push(send("stranger", feed_port, signed(body, "a-strangers-guess")))
+    }
+
+    for terms in [`"quantity":5`, `"budget":50`, `"quantity":0`, `"limit":1`] {
+      replies.push(ask(terms))
+      replies.push(send("app", preview_port, request(terms)))
+    }
+  })
+
+  replies
+}
+
+test "no reply depends on the feed's key" {
+  replies = replies_under(feed_key)
+  expect status_of(replies[0]) == "stored"
+  expect replies_under("another-and-much-longer-key") == replies
 }
 
 test "when snapshots and previews race, each preview sees one snapshot, and the newest wins" {
