@@ -8,3 +8,4 @@ limits src/main.stet
   only src/main may use src/board.new, settings
   only src/feed may use src/board.Board.store
   only src/main, src/feed may use settings.Secret.expose
+  nobody may use Udp.send

@@ -30,6 +30,9 @@ pub type Board {
 fn Board.visit_tables(edit self, edit visitor: Visitor) { @snapshots.visit(edit visitor) }
 
 pub fn new(take markets: Markets, max_age: MaxAge) -> SharedState<Board> {
+  claim shared_state.current(result).markets == old markets
+    and shared_state.current(result).max_age == max_age
+
   shared_state.new(Board { markets, max_age }, Board.visit_tables)
 }
 

@@ -29,6 +29,19 @@ claim before feed.answer(_, key) {
   any settings.secret(name) returned some(secret) { name == "FEED_KEY" and identical(key, secret) }
 }
 
+// The board has the markets and the maximum age that the operator gave.
+claim before board.new(markets, max_age) {
+  any cli.read<Options>(_, _, _, _, _) returned options {
+    markets == options.market and max_age == options.max_age
+  }
+}
+
+// Nothing is sent but the answer to a datagram.
+claim before Udp.reply(_, _, bytes) {
+  (any preview.answer(_) returned some(reply) { bytes == reply.bytes })
+    or any feed.answer(_, _) returned some(receipt) { bytes == receipt.bytes }
+}
+
 // The exit code is 2 for a bad option, and 1 for any other failure.
 fn main() -> u8 {
   options = cli.read<Options>("order-cost")

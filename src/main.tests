@@ -12,10 +12,10 @@ const preview_port: net.Port = 8091
 const feed_port: net.Port = 8090
 const feed_key = "sixteen-byte-key"
 
-fn with_server(key: Str = feed_key, scenario: fn()) {
+fn with_server(key: Str = feed_key, options: Str = "", scenario: fn()) {
   scenarios.run(
     main,
-    settings: "FEED_KEY={key} {addresses} --market EAST --market WEST".words().list(),
+    settings: "FEED_KEY={key} {addresses} --market EAST --market WEST {options}".words().list(),
     scenario,
   )
 }
@@ -144,6 +144,22 @@ test "a market that falls silent is left out and named, until it speaks again" {
     expect reply.contains(`"shares":40,"cost":440.0000,`) and reply.ends_with(`"stale":["WEST"]}`)
     publish_both()
     expect ask(`"quantity":250`).ends_with(`"stale":[]}`)
+  })
+}
+
+test "a market is used until --max-age has passed, and no longer" {
+  (options, max_age) = each(("--max-age 800ms", 800ms), ("", 5s), ("--max-age 1m", 1m))
+  with_server(options: options, () => {
+    terms = `"fee":0,"lot":1,"offers":[{"price":11,"shares":40}]`
+    expect status_of(publish(snapshot("EAST", terms, age: max_age + 1ms))) == "stale"
+
+    expiry = server_time() + max_age
+    expect status_of(publish(snapshot("EAST", terms))) == "stored"
+    wait(expiry - server_time() - 50ms)
+    expect ask(`"quantity":1`).ends_with(`"stale":["WEST"]}`)
+    wait(expiry - server_time() + 1ms)
+    reply = ask(`"quantity":1`)
+    expect reply.contains(`"split":[]`) and reply.ends_with(`"stale":["EAST","WEST"]}`)
   })
 }
 
