@@ -1,4 +1,5 @@
-import ./market { Money, Offer }
+import random
+import ./market { Money, Offer, Price }
 import ./samples { budget, offer, offering, quantity, whole }
 
 // Returns the shares that are bought, and their cost.
@@ -62,34 +63,38 @@ fn combine(left: [(Int, Int)], right: [(Int, Int)]) -> List<(Int, Int)> {
   Set.of(left.flat_map(a => right.map(b => (a.0 + b.0, a.1 + b.1)))).keys()
 }
 
-// The model, which lists all that could be bought and picks the best.
-fn best_by_listing(order: SmallOrder, markets: [SmallMarket]) -> (Int, Money) {
+// The model, which lists all that could be bought and picks the best. It counts costs in Money's
+// smallest unit.
+fn best_by_listing(order: Order, markets: [Snapshot]) -> (Int, Money) {
   var purchases: List<(Int, Int)> = [(0, 0)]
   for market in markets {
     var here: List<(Int, Int)> = [(0, 0)]
-    for (size, price, is_whole) in market.offers {
+    for Offer { price, shares: size, whole: is_whole } in market.offers {
       if order.limit is some(limit) and price > limit { continue }
       options = List
-        .filled_by(size + 1, n => n)
-        .filter(n => n % market.lot == 0 and (not is_whole or n == 0 or n == size))
-      here = combine(here, options.map(n => (n, n * price)))
+        .filled_by(size / market.lot + 1, lots => lots * market.lot)
+        .filter(n => not is_whole or n == 0 or n == size)
+      here = combine(here, options.map(n => (n, n * price.units)))
     }
 
-    fee = market.fee else 0
+    fee = market.fee.units
     purchases = combine(purchases, here.map(((n, cost)) => (n, if n > 0 { cost + fee } else { 0 })))
   }
 
-  allowed =
-    purchases.filter(((n, cost)) => (if order.is_budget { cost } else { n }) <= order.amount)
+  allowed = purchases.filter(((n, cost)) => match order.goal {
+    :quantity(most) => n <= most
+    :budget(cash) => cost <= cash.units
+  })
+
   (shares, least) = allowed.min_by(((n, cost)) => (-n, cost)) else panic("nothing is allowed")
-  (shares, Money(least))
+  (shares, Money.units(least))
 }
 
 test "the search finds the best of all splits" (order: SmallOrder, markets: SmallMarkets) {
   snapshots = markets.map(market => market.snapshot())
   found = search(order.order(), snapshots)
   expect found.is_best
-  expect (found.basket.shares, found.basket.cost) == best_by_listing(order, markets)
+  expect (found.basket.shares, found.basket.cost) == best_by_listing(order.order(), snapshots)
 }
 
 // A small limit on work sends these small orders down the path for large ones.
@@ -101,11 +106,66 @@ test "a limited search is honest about being best, and never loses to cheapest f
   snapshots = markets.map(market => market.snapshot())
   found = search(order.order(), snapshots, max_work)
   if found.is_best {
-    expect (found.basket.shares, found.basket.cost) == best_by_listing(order, markets)
+    expect (found.basket.shares, found.basket.cost) == best_by_listing(order.order(), snapshots)
   }
 
   empty = Basket(order.order(), snapshots)
   expect not sweep(empty, open_offers(empty)).is_better_than(found.basket)
+}
+
+// Sizes that share some factors and not others, so that the table's stride varies.
+const lot_sizes = [1, 7, 100, 1000, 1001, 1500, 25_000, 1_000_003]
+
+// An offer holds only a few lots, or is taken whole, so the model can still list every split.
+fn random_market(edit rng: random.Rng, lots: [Int]) -> Snapshot {
+  lot = lots[rng.below(lots.size)]
+  offers = List.filled_by(1 + rng.below(3), _ => {
+    price = Money.units(100_000 + rng.below(30) * 37)
+    match rng.below(4) {
+      0 => whole(lot * (1 + rng.below(if lot < 100 { 5000 } else { 5 })), price)
+      1 => offer(1 + rng.below(4 * lot), price)
+      else => offer(lot * (1 + rng.below(3)), price)
+    }
+  })
+
+  offering(offers, fee: Money.units(rng.below(3) * rng.below(500 * lot)), lot)
+}
+
+// Half of the orders are within a share, or the smallest coin, of what some split comes to.
+fn random_order(edit rng: random.Rng, markets: [Snapshot]) -> Order {
+  limit: Price? = if rng.below(4) == 0 { Money.units(100_000 + rng.below(30) * 37) } else { none }
+  on_offer = markets.sum(market => market.offers.sum(offer => offer.shares))
+  var shares = 1 + rng.below(on_offer), cash = 100_500 * shares
+  if rng.below(2) == 0 {
+    (filled, cost) = best_by_listing(quantity(shares, limit), markets)
+    shares = max(filled - 1 + rng.below(3), 1)
+    cash = max(cost.units - 1 + rng.below(3), 1)
+  }
+
+  if rng.below(2) == 0 { quantity(shares, limit) } else { budget(Money.units(cash), limit) }
+}
+
+test "a split that's called the best is, with large lots and odd prices too" (seed: u64) {
+  var rng = random.new(seed)
+  lots = List.filled_by(2, _ => lot_sizes[rng.below(lot_sizes.size)])
+  markets = List.filled_by(1 + rng.below(3), _ => random_market(edit rng, lots))
+  order = random_order(edit rng, markets)
+  found = search(order, markets, max_work: 400_000)
+  if found.is_best {
+    expect (found.basket.shares, found.basket.cost) == best_by_listing(order, markets)
+  }
+
+  empty = Basket(order, markets)
+  expect not sweep(empty, open_offers(empty)).is_better_than(found.basket)
+}
+
+test "millions of shares are searched exactly if they come in large lots" {
+  markets = [
+    offering([offer(4_000_000, 1)], lot: 1_000_000),
+    offering([whole(1_500_000, 2), offer(9_000_000, 3)], lot: 1500),
+  ]
+  found = search(quantity(5_200_000), markets)
+  expect found.is_best and (found.basket.shares, found.basket.cost) == (5_200_000, 7_600_000)
 }
 
 // Like `totals`, for an order that's too large to search exactly.
@@ -129,6 +189,13 @@ test "a large order doesn't pay a fee that outweighs the saving" {
 test "a large order is filled to the last share" {
   markets = [offering([offer(137, 1)]), offering([offer(9_000_000, 2)], lot: 100)]
   expect large_totals(quantity(1_000_010), markets) == (1_000_010, 1_999_910)
+}
+
+// Cheapest first falls 10 shares short. Taking all of the dear market first fits, and costs
+// 2,599,620.
+test "a large order doesn't take a much dearer split just because it fits" {
+  markets = [offering([offer(800_000, 2)]), offering([offer(600_000, 3)], lot: 100)]
+  expect large_totals(quantity(1_000_010), markets) == (1_000_010, 2_200_120)
 }
 
 test "the largest numbers don't overflow" {
