@@ -69,11 +69,19 @@ pub type Basket {
   }
 
 pub fn Basket.new(order: Order, markets: [Snapshot]) -> Basket {
+  claim result.is_for(order, markets) and result.is_empty()
+
   Basket { order, markets, portions: markets.map(market => Portion(market)) }
 }
 
 pub spec fn Basket.is_for(self, order: Order, markets: [Snapshot]) -> Bool {
   @order == order and @markets == markets
+}
+
+pub spec fn Basket.is_empty(self) -> Bool {
+  @shares == 0 and @cost == 0 and every portion in @portions {
+    portion.shares == 0 and every fill in portion.fills { fill.shares == 0 }
+  }
 }
 
 pub fn Basket.is_better_than(self, other: Basket) -> Bool {
@@ -94,8 +102,29 @@ pub fn Basket.fee_due(self, market: Size) -> Money {
   if @portions[market].shares == 0 { @markets[market].fee } else { 0 }
 }
 
+// Whether the basket would keep every rule with this many more shares of this offer.
+pub spec fn Basket.can_add(self, place: Place, shares: Int) -> Bool {
+  market = @markets.get(place.market) else return false
+  offer = market.offers.get(place.offer) else return false
+  portion = @portions[place.market]
+  fee = if portion.shares == 0 { market.fee.units } else { 0 }
+  0 < shares <= offer.shares - portion.fills[place.offer].shares
+    and shares % market.lot == 0
+    and (not offer.whole or shares == offer.shares)
+    and (@order.limit is not some(limit) or offer.price <= limit)
+    and match @order.goal {
+      :quantity(quantity) => @shares + shares <= quantity
+      :budget(budget) => @cost.units + fee + offer.price.units * shares <= budget.units
+    }
+}
+
 // Returns the most shares of this offer, up to `wanted`, that could be added.
 pub fn Basket.room_for(self, place: Place, wanted: Size) -> Size {
+  claim result <= wanted and (result == 0 or @can_add(place, result))
+  claim every shares: Int {
+    if shares <= wanted and @can_add(place, shares) { shares <= result }
+  }
+
   offer = @offer(place)
   if not @order.accepts(offer.price) { return 0 }
 

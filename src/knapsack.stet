@@ -2,9 +2,11 @@
 //
 // Fees, lots and whole offers make this a knapsack problem. Each offer is cut into pieces that are
 // taken or left, and a table with a cell for each number of shares is updated once for each piece.
-import ./basket { Basket, Place }
+part proofs/rivals
+
+import ./basket { Basket, Fill, Place }
 import ./market { max_shares }
-import ./sweep { open_offers }
+import ./sweep { are_open_offers, open_offers, price_at }
 
 // The most cells to update for one table. Each takes about a nanosecond and a byte.
 pub const max_work = 16_000_000
@@ -25,18 +27,31 @@ pub type Knapsack {
   cells: Size,
 }
 
+// Nothing is bought yet, and `rival` is any legal split of the same order.
+spec fn is_rival(rival: Basket, empty: Basket) -> Bool {
+  empty.is_empty() and rival.is_for(empty.order, empty.markets)
+}
+
 // Returns a number of shares that no addition to the basket exceeds. For a budget, that's what it
 // would buy if there were no fees, lots or whole offers.
 pub fn most_shares(basket: Basket) -> Size {
+  claim every rival: Basket {
+    if is_rival(rival, basket) { rival.shares <= result }
+  }
+
   places = open_offers(basket)
+  proof rivals_add_up(basket, places)
   match basket.order.goal {
     :quantity(quantity) =>
       min(quantity - basket.shares, places.sum(place => basket.room_for(place, max_shares)))
     :budget(budget) => {
       var cash = budget - basket.cost, total = 0
-      for place in places {
+      for at, place in places {
+        invariant cash >= 0 and outbuys_all(basket, places[..at], total, budget.units - cash.units)
+
         price = basket.offer(place).price
         shares = min(basket.room_for(place, max_shares), cash.units / price.units)
+        proof keeps_outbuying(basket, places, at, total, budget.units - cash.units, shares)
         cash -= price * shares
         total += shares
       }

@@ -2,11 +2,55 @@
 import ./basket { Basket, Place }
 import ./market { max_shares }
 
+pub spec fn price_at(basket: Basket, place: Place) -> Int {
+  market = basket.markets.get(place.market) else return 0
+  offer = market.offers.get(place.offer) else return 0
+  offer.price.units
+}
+
+// Each offer that could be bought from next is listed once, and the cheapest come first.
+pub spec fn are_open_offers(places: [Place], basket: Basket) -> Bool {
+  (every place in places { price_at(basket, place) > 0 })
+    and (every place: Place {
+      every shares: Int {
+        if basket.can_add(place, shares) { places.has(place) }
+      }
+    })
+    and every i in 0..places.size {
+      every j in 0..i {
+        places[j] != places[i] and price_at(basket, places[j]) <= price_at(basket, places[i])
+      }
+    }
+}
+
+// The open offers before this one are listed once each.
+spec fn are_listed(places: [Place], basket: Basket, market: Int, offer: Int) -> Bool {
+  (every place in places {
+    price_at(basket, place) > 0
+      and (place.market < market or (place.market == market and place.offer < offer))
+  })
+    and (every place: Place {
+      every shares: Int {
+        if basket.can_add(place, shares)
+            and (place.market < market or (place.market == market and place.offer < offer)) {
+          places.has(place)
+        }
+      }
+    })
+    and every i in 0..places.size {
+      every j in 0..i { places[j] != places[i] }
+    }
+}
+
 // Returns the offers that could each be bought from next, cheapest first.
 pub fn open_offers(basket: Basket) -> List<Place> {
+  claim are_open_offers(result, basket)
+
   var places = List<Place>()
   for market, snapshot in basket.markets {
     for offer in 0..snapshot.offers.size {
+      invariant are_listed(places, basket, market, offer)
+
       place = Place { market, offer }
       if basket.room_for(place, max_shares) > 0 { places.push(place) }
     }
