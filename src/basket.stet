@@ -88,6 +88,11 @@ pub fn Basket.is_better_than(self, other: Basket) -> Bool {
   @shares > other.shares or (@shares == other.shares and @cost < other.cost)
 }
 
+// It has more shares, or as many for no more money.
+pub spec fn Basket.is_as_good_as(self, rival: Basket) -> Bool {
+  @shares > rival.shares or (@shares == rival.shares and @cost <= rival.cost)
+}
+
 // Where an offer is: its market's position in the basket, and its own in that market's snapshot.
 pub data Place { market: Size, offer: Size }
 

@@ -2,7 +2,7 @@
 //
 // Fees, lots and whole offers make this a knapsack problem. Each offer is cut into pieces that are
 // taken or left, and a table with a cell for each number of shares is updated once for each piece.
-part proofs/rivals
+part proofs/rivals, proofs/table
 
 import ./basket { Basket, Fill, Place }
 import ./market { max_shares }
@@ -26,6 +26,7 @@ pub type Knapsack {
   stride: Size,  // Every piece is a multiple of this, so cell n stands for n times as many shares.
   cells: Size,
 }
+  claim @stride > 0 and fit_stride(@groups, [], @stride)
 
 // Nothing is bought yet, and `rival` is any legal split of the same order.
 spec fn is_rival(rival: Basket, empty: Basket) -> Bool {
@@ -63,8 +64,13 @@ pub fn most_shares(basket: Basket) -> Size {
 
 // Pieces of 1, 2, 4 and more steps, and then the rest, can make up any number of steps.
 fn cut(place: Place, shares: Size, step: Size, price: Int) -> List<Piece> {
+  proved require step > 0 and shares % step == 0 and price > 0
+  claim fit_stride([], result, step)
+
   var pieces = List<Piece>(), left = shares, size = step
   while left > 0 {
+    invariant fit_stride([], pieces, step) and left % step == 0 and size % step == 0 and size > 0
+
     size = min(size, left)
     pieces.push(Piece { place, shares: size, cost: price * size })
     left -= size
@@ -79,15 +85,22 @@ pub fn Knapsack.new(basket: Basket, reach: Size) -> Knapsack {
   places = open_offers(basket)
   var groups = List<Group>(), stride = 0
   for market, snapshot in basket.markets {
+    invariant fit_stride(groups, [], stride) and (stride > 0 or (stride == 0 and groups.is_empty()))
+
     // A market's divisible shares differ only in price, so just the cheapest `reach` can matter.
     var pieces = List<Piece>(), divisible = 0
     for place in places.filter(place => place.market == market) {
+      invariant fit_stride(groups, pieces, stride)
+        and (stride > 0 or (stride == 0 and groups.is_empty()))
+
       offer = basket.offer(place)
       shares = basket.room_for(place, if offer.whole { reach } else { reach - divisible })
       if shares == 0 { continue }
 
       step = if offer.whole { shares } else { snapshot.lot }
-      pieces += cut(place, shares, step, offer.price.units)
+      added = cut(place, shares, step, offer.price.units)
+      proof stride_is_narrowed(groups, pieces, stride, added, step, stride.gcd(step))
+      pieces += added
       stride = stride.gcd(step)
       if not offer.whole { divisible += shares }
     }
@@ -110,6 +123,8 @@ data Choices { uses_market: List<Bool>, uses_piece: List<List<Bool>> }
 
 // Lowers each cost that's above the cost of `cells` fewer plus `extra`, and says which those were.
 fn relax(edit costs: [Int], before: [Int], cells: Size, extra: Int) -> List<Bool> {
+  claim is_relaxed(costs, old costs, before, cells, extra)
+
   var is_lowered = List.filled(costs.size, false)
   for cell in cells..costs.size {
     candidate = before[cell - cells] + extra
@@ -120,24 +135,39 @@ fn relax(edit costs: [Int], before: [Int], cells: Size, extra: Int) -> List<Bool
   is_lowered
 }
 
-fn Knapsack.add_group(self, edit costs: List<Int>, group: Group) -> Choices {
+fn Knapsack.add_group(self, edit costs: List<Int>, at: Size) -> Choices {
+  proved require at < @groups.size and are_lowest(costs, @groups[..at], [], @stride)
+  claim costs.size == old costs.size and are_lowest(costs, @groups[..at + 1], [], @stride)
+
+  group = @groups[at]
   var with_market = copy costs, uses_piece = List<List<Bool>>()
-  for piece in group.pieces {
+  for index, piece in group.pieces {
     before = copy with_market
     uses_piece.push(relax(edit with_market, before, piece.shares / @stride, piece.cost))
+    proof piece_is_added(with_market, before, @groups[..at], group.pieces, index, @stride)
   }
 
   Choices { uses_market: relax(edit costs, with_market, 0, group.fee), uses_piece }
+}
+
+// The pieces can make up this basket's shares for no more than it costs, within the table's reach.
+pub spec fn Knapsack.can_match(self, rival: Basket) -> Bool {
+  rival.shares / @stride < @cells
+    and least(@groups, [], rival.shares) <= rival.cost.units < out_of_reach
 }
 
 // Adds the most shares that are within reach, at the least cost. The basket has to be the one that
 // this was prepared for.
 pub fn Knapsack.fill(self, take basket: Basket) -> Basket {
   from basket
+  claim result.is_for(old basket.order, old basket.markets)
+  claim every rival: Basket {
+    if is_rival(rival, old basket) and @can_match(rival) { result.is_as_good_as(rival) }
+  }
 
   var costs = List.filled(@cells, out_of_reach), choices = List<Choices>()
   costs[0] = 0
-  for group in @groups { choices.push(@add_group(edit costs, group)) }
+  for at in 0..@groups.size { choices.push(@add_group(edit costs, at)) }
 
   cash = match basket.order.goal {
     :quantity(_) => out_of_reach - 1
@@ -145,6 +175,9 @@ pub fn Knapsack.fill(self, take basket: Basket) -> Basket {
   }
 
   var cell = costs.find_last_where(cost => cost <= cash) else panic("buying nothing is free")
+  planned = (basket.shares + cell * @stride, basket.cost.units + costs[cell])
+  proof last_cell_wins(self, costs, cash, cell)
+
   for at, group in reverse @groups {
     if not choices[at].uses_market[cell] { continue }
 
@@ -154,6 +187,11 @@ pub fn Knapsack.fill(self, take basket: Basket) -> Basket {
         cell -= piece.shares / @stride
       }
     }
+  }
+
+  // The way back through the table isn't proved, so it's checked.
+  if (basket.shares, basket.cost.units) != planned {
+    panic("the pieces don't add up to their cell")
   }
 
   basket

@@ -175,8 +175,5 @@ proof fn keeps_outbuying(
     prove every place in places { paid(rival, place) >= 0 }
     prove paid_in(rival, places[..at + 1]) <= paid_in(rival, places)
     prove spent <= paid_in(rival, places[..at]) + (total - held_in(rival, places[..at])) * price
-    prove spent + shares * price
-      <= paid_in(rival, places[..at + 1])
-        + (total + shares - held_in(rival, places[..at + 1])) * price
   }
 }
