@@ -93,6 +93,13 @@ pub spec fn Basket.is_as_good_as(self, rival: Basket) -> Bool {
   @shares > rival.shares or (@shares == rival.shares and @cost <= rival.cost)
 }
 
+// A basket can hold any legal split, so this says that none has more shares, or as many for less.
+pub spec fn Basket.is_best(self) -> Bool {
+  every rival: Basket {
+    if rival.is_for(@order, @markets) { @is_as_good_as(rival) }
+  }
+}
+
 // Where an offer is: its market's position in the basket, and its own in that market's snapshot.
 pub data Place { market: Size, offer: Size }
 

@@ -2,7 +2,7 @@
 //
 // Fees, lots and whole offers make this a knapsack problem. Each offer is cut into pieces that are
 // taken or left, and a table with a cell for each number of shares is updated once for each piece.
-part proofs/rivals, proofs/table
+part proofs/pieces, proofs/rivals, proofs/table
 
 import ./basket { Basket, Fill, Place }
 import ./market { max_shares }
@@ -65,14 +65,16 @@ pub fn most_shares(basket: Basket) -> Size {
 // Pieces of 1, 2, 4 and more steps, and then the rest, can make up any number of steps.
 fn cut(place: Place, shares: Size, step: Size, price: Int) -> List<Piece> {
   proved require step > 0 and shares % step == 0 and price > 0
-  claim fit_stride([], result, step)
+  claim fit_stride([], result, step) and is_cut(result, shares, step, price)
 
   var pieces = List<Piece>(), left = shares, size = step
   while left > 0 {
-    invariant fit_stride([], pieces, step) and left % step == 0 and size % step == 0 and size > 0
+    invariant left % step == 0 and size % step == 0 and 0 < size <= shares - left + step
 
     size = min(size, left)
-    pieces.push(Piece { place, shares: size, cost: price * size })
+    piece = Piece { place, shares: size, cost: price * size }
+    proof piece_is_cut(pieces, piece, shares - left, step, price)
+    pieces.push(piece)
     left -= size
     size *= 2
   }
@@ -82,34 +84,46 @@ fn cut(place: Place, shares: Size, step: Size, price: Int) -> List<Piece> {
 
 // Prepares to add at most `reach` shares to the basket.
 pub fn Knapsack.new(basket: Basket, reach: Size) -> Knapsack {
+  claim every rival: Basket {
+    if is_rival(rival, basket) and rival.shares <= reach { result.can_match(rival) }
+  }
+
   places = open_offers(basket)
   var groups = List<Group>(), stride = 0
   for market, snapshot in basket.markets {
     invariant fit_stride(groups, [], stride) and (stride > 0 or (stride == 0 and groups.is_empty()))
+    invariant matches_all(groups, basket, reach, market)
 
     // A market's divisible shares differ only in price, so just the cheapest `reach` can matter.
     var pieces = List<Piece>(), divisible = 0
-    for place in places.filter(place => place.market == market) {
+    here = places.filter(place => place.market == market)
+    for at, place in here {
       invariant fit_stride(groups, pieces, stride)
         and (stride > 0 or (stride == 0 and groups.is_empty()))
+      invariant follows_all(pieces, basket, reach, here[..at], divisible, snapshot.lot)
 
       offer = basket.offer(place)
       shares = basket.room_for(place, if offer.whole { reach } else { reach - divisible })
-      if shares == 0 { continue }
+      if shares == 0 {
+        proof offer_is_cut(pieces, [], basket, places, market, at, reach, divisible, shares)
+        continue
+      }
 
       step = if offer.whole { shares } else { snapshot.lot }
       added = cut(place, shares, step, offer.price.units)
+      proof offer_is_cut(pieces, added, basket, places, market, at, reach, divisible, shares)
       proof stride_is_narrowed(groups, pieces, stride, added, step, stride.gcd(step))
       pieces += added
       stride = stride.gcd(step)
       if not offer.whole { divisible += shares }
     }
 
-    if not pieces.is_empty() {
-      groups.push(Group { fee: basket.fee_due(market).units, pieces })
-    }
+    group = Group { fee: basket.fee_due(market).units, pieces }
+    proof market_is_cut(groups, group, basket, places, market, reach, divisible)
+    if not group.pieces.is_empty() { groups.push(group) }
   }
 
+  proof costs_are_in_reach()
   if groups.is_empty() { return Knapsack { groups, stride: 1, cells: 1 } }
   Knapsack { groups, stride, cells: reach / stride + 1 }
 }

@@ -6,7 +6,7 @@ import tasks
 import ./board { Board, SharedBoard, View }
 import ./market { Name, Price, Shares }
 import ./order { Budget, Order }
-import ./quote { Quote, is_true_quote }
+import ./quote { Quote, is_best_quote, is_true_quote }
 import ./search { is_quick, search }
 
 // A reply that took longer would show old prices, and the app may have given up on it.
@@ -54,7 +54,9 @@ spec fn Request.asks_for(self, order: Order) -> Bool {
 }
 
 spec fn Preview.is_true(self, order: Order, view: View) -> Bool {
-  is_true_quote(@quote, order, view.fresh) and @stale == view.stale
+  is_true_quote(@quote, order, view.fresh)
+    and @stale == view.stale
+    and (not @is_best or is_best_quote(@quote, order, view.fresh))
 }
 
 fn Preview.new(id: RequestId, order: Order, view: View) -> Preview {

@@ -76,6 +76,15 @@ pub spec fn is_true_quote(quote: Quote, order: Order, markets: [Snapshot]) -> Bo
     }
 }
 
+// A basket can hold any legal split, so this says that none has more shares, or as many for less.
+pub spec fn is_best_quote(quote: Quote, order: Order, markets: [Snapshot]) -> Bool {
+  every rival: Basket {
+    if rival.is_for(order, markets) {
+      rival.shares < quote.shares or (rival.shares == quote.shares and rival.cost >= quote.cost)
+    }
+  }
+}
+
 pub spec fn are_different(markets: [Snapshot]) -> Bool {
   every i in 0..markets.size {
     every j in 0..i { markets[j].market != markets[i].market }

@@ -10,6 +10,7 @@ pub data Found { basket: Basket, is_best: Bool }
 
 pub fn search(order: Order, markets: [Snapshot], max_work: Int = knapsack.max_work) -> Found {
   claim result.basket.is_for(order, markets)
+  claim if result.is_best { result.basket.is_best() }
 
   empty = Basket(order, markets)
   everything = Knapsack(empty, most_shares(empty))

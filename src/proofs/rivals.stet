@@ -131,10 +131,15 @@ proof fn rivals_add_up(empty: Basket, places: [Place]) {
   }
 }
 
+spec fn last_price(basket: Basket, places: [Place]) -> Int {
+  last = places.last() else return 0
+  price_at(basket, last)
+}
+
 // On the offers so far, no rival has more than `total` shares, nor any that were cheaper than ours:
 // it would have spent at least `spent`, if it made up the difference at the latest price.
 spec fn outbuys_all(empty: Basket, done: [Place], total: Int, spent: Int) -> Bool {
-  price = if done.last() is some(last) { price_at(empty, last) } else { 0 }
+  price = last_price(empty, done)
   every rival: Basket {
     if is_rival(rival, empty) {
       lead = total - held_in(rival, done)
@@ -173,7 +178,6 @@ proof fn keeps_outbuying(
     rival_fits(rival, empty, places[at])
     rival_adds_up(rival, empty, places)
     prove every place in places { paid(rival, place) >= 0 }
-    prove paid_in(rival, places[..at + 1]) <= paid_in(rival, places)
     prove spent <= paid_in(rival, places[..at]) + (total - held_in(rival, places[..at])) * price
   }
 }

@@ -1,0 +1,321 @@
+// Why cutting the offers into pieces loses no split that matters.
+//
+// A rival may take dear shares that have no piece, since only a market's cheapest `reach` divisible
+// shares get one. But then it has left at least as many cheaper ones, which can take their place.
+part of knapsack
+
+// Some of these pieces come to exactly this many shares, for at most this cost.
+spec fn can_buy(pieces: [Piece], shares: Int, cost: Int) -> Bool {
+  piece = pieces.last() else return shares == 0 and cost >= 0
+  others = pieces[..pieces.size - 1]
+  can_buy(others, shares, cost) or can_buy(others, shares - piece.shares, cost - piece.cost)
+}
+
+proof fn can_buy_with_more(pieces: [Piece], shares: Int, cost: Int, more: Int) {
+  require cost <= more
+  claim if can_buy(pieces, shares, cost) { can_buy(pieces, shares, more) }
+
+  if pieces.last() is some(piece) {
+    others = pieces[..pieces.size - 1]
+    can_buy_with_more(others, shares, cost, more)
+    can_buy_with_more(others, shares - piece.shares, cost - piece.cost, more - piece.cost)
+  }
+}
+
+// What two lists of pieces can each buy, they can buy together.
+proof fn can_buy_both(
+  first: [Piece],
+  first_shares: Int,
+  first_cost: Int,
+  second: [Piece],
+  shares: Int,
+  cost: Int,
+) {
+  require can_buy(first, first_shares, first_cost)
+  claim if can_buy(second, shares, cost) {
+    can_buy(first + second, first_shares + shares, first_cost + cost)
+  }
+
+  if second.last() is some(piece) {
+    others = second[..second.size - 1]
+    can_buy_both(first, first_shares, first_cost, others, shares, cost)
+    can_buy_both(first, first_shares, first_cost, others, shares - piece.shares, cost - piece.cost)
+  } else if cost >= 0 {
+    can_buy_with_more(first, first_shares, first_cost, first_cost + cost)
+  }
+}
+
+// The pieces can make up any number of steps, up to this many shares, at this price.
+spec fn is_cut(pieces: [Piece], shares: Int, step: Int, price: Int) -> Bool {
+  can_buy(pieces, 0, 0) and every part in 1..shares + 1 {
+    step > 0 and (part % step != 0 or can_buy(pieces, part, part * price))
+  }
+}
+
+proof fn piece_is_cut(pieces: [Piece], piece: Piece, shares: Int, step: Int, price: Int) {
+  require step > 0, shares >= 0, shares % step == 0, is_cut(pieces, shares, step, price)
+  require piece.shares % step == 0,
+    piece.shares <= shares + step,
+    piece.cost == price * piece.shares
+  claim is_cut(pieces + [piece], shares + piece.shares, step, price)
+}
+
+spec fn is_whole(basket: Basket, place: Place) -> Bool {
+  basket.markets.get(place.market) is some(market)
+    and market.offers.get(place.offer) is some(offer)
+    and offer.whole
+}
+
+spec fn divisible_in(rival: Basket, places: [Place]) -> Int {
+  places.sum(place => if is_whole(rival, place) { 0 } else { held(rival, place) })
+}
+
+// The pieces can buy what the rival takes from the offers so far, for no more than it pays. They
+// can add any lots of the divisible shares that it left, for no more than the latest price.
+spec fn can_follow(
+  pieces: [Piece],
+  rival: Basket,
+  done: [Place],
+  divisible: Int,
+  lot: Int,
+) -> Bool {
+  spare = divisible - divisible_in(rival, done)
+  lot > 0 and spare >= 0 and spare % lot == 0 and every extra in 0..spare + 1 {
+    if extra % lot == 0 {
+      can_buy(
+        pieces,
+        held_in(rival, done) + extra,
+        paid_in(rival, done) + extra * last_price(rival, done),
+      )
+    }
+  }
+}
+
+spec fn follows_all(
+  pieces: [Piece],
+  empty: Basket,
+  reach: Int,
+  done: [Place],
+  divisible: Int,
+  lot: Int,
+) -> Bool {
+  every rival: Basket {
+    if is_rival(rival, empty) and rival.shares <= reach {
+      can_follow(pieces, rival, done, divisible, lot)
+    }
+  }
+}
+
+// `added` is the pieces of all the room that this offer has, which is `shares`.
+spec fn is_offer_cut(
+  added: [Piece],
+  empty: Basket,
+  place: Place,
+  wanted: Int,
+  shares: Int,
+  lot: Int,
+) -> Bool {
+  (shares == 0 or empty.can_add(place, shares))
+    and (every most: Int {
+      if most <= wanted and empty.can_add(place, most) { most <= shares }
+    })
+    and is_cut(
+      added,
+      shares,
+      if is_whole(empty, place) { shares } else { lot },
+      price_at(empty, place),
+    )
+}
+
+// One more offer's pieces keep up with one rival. Of the shares that have to be bought, `part` come
+// from this offer, and the rest from earlier ones that the rival left.
+proof fn follows_offer(
+  pieces: [Piece],
+  added: [Piece],
+  rival: Basket,
+  empty: Basket,
+  done: [Place],
+  place: Place,
+  reach: Int,
+  divisible: Int,
+  shares: Int,
+  lot: Int,
+) {
+  require is_rival(rival, empty), can_follow(pieces, rival, done, divisible, lot)
+  require empty.markets.get(place.market) is some(market) and market.lot == lot
+  require last_price(rival, done) <= price_at(empty, place),
+    held_in(rival, done) + held(rival, place) <= reach
+
+  spec whole = is_whole(empty, place)
+
+  require is_offer_cut(
+    added,
+    empty,
+    place,
+    if whole { reach } else { reach - divisible },
+    shares,
+    lot,
+  )
+
+  claim can_follow(
+    pieces + added,
+    rival,
+    done + [place],
+    if whole { divisible } else { divisible + shares },
+    lot,
+  )
+
+  rival_fits(rival, empty, place)
+  taken = held(rival, place)
+  price = price_at(empty, place)
+  spare = divisible - divisible_in(rival, done)
+  prove taken % lot == 0 and shares % lot == 0 and shares >= 0
+  prove if not whole and taken > spare { empty.can_add(place, taken - spare) }
+
+  now_spare = if whole { spare } else { spare + shares - taken }
+  prove now_spare >= 0 and now_spare % lot == 0
+  prove every extra in 0..now_spare + 1 {
+    if extra % lot == 0 {
+      can_buy(
+        pieces + added,
+        held_in(rival, done) + taken + extra,
+        paid_in(rival, done) + (taken + extra) * price,
+      )
+    }
+  } by {
+    part = if whole { taken } else { min(shares, taken + extra) }
+    rest = taken + extra - part
+    prove part % lot == 0
+    earlier = held_in(rival, done) + rest
+    cost = paid_in(rival, done) + rest * price
+    can_buy_with_more(pieces, earlier, paid_in(rival, done) + rest * last_price(rival, done), cost)
+    can_buy_both(pieces, earlier, cost, added, part, part * price)
+  }
+
+  prove held_in(rival, done + [place]) == held_in(rival, done) + taken
+  prove paid_in(rival, done + [place]) == paid_in(rival, done) + taken * price
+  prove last_price(rival, done + [place]) == price
+}
+
+proof fn offer_is_cut(
+  pieces: [Piece],
+  added: [Piece],
+  empty: Basket,
+  places: [Place],
+  market: Int,
+  at: Int,
+  reach: Int,
+  divisible: Int,
+  shares: Int,
+) {
+  spec here = on_market(places, market)
+
+  require are_open_offers(places, empty), 0 <= market < empty.markets.size, 0 <= at < here.size
+
+  spec lot = empty.markets[market].lot
+  spec whole = is_whole(empty, here[at])
+
+  require follows_all(pieces, empty, reach, here[..at], divisible, lot)
+  require is_offer_cut(
+    added,
+    empty,
+    here[at],
+    if whole { reach } else { reach - divisible },
+    shares,
+    lot,
+  )
+
+  spec now_divisible = if whole { divisible } else { divisible + shares }
+  claim follows_all(pieces + added, empty, reach, here[..at + 1], now_divisible, lot)
+
+  prove every i in 0..here.size {
+    every j in 0..i { price_at(empty, here[j]) <= price_at(empty, here[i]) }
+  }
+
+  prove every rival: Basket {
+    if is_rival(rival, empty) and rival.shares <= reach {
+      can_follow(pieces + added, rival, here[..at + 1], now_divisible, lot)
+    }
+  } by {
+    market_adds_up(rival, empty, places, market)
+    prove rival.portions[market].shares <= rival.shares
+    follows_offer(pieces, added, rival, empty, here[..at], here[at], reach, divisible, shares, lot)
+  }
+}
+
+// The groups can match what any rival within reach buys on the first `count` markets.
+spec fn matches_all(groups: [Group], empty: Basket, reach: Int, count: Int) -> Bool {
+  every rival: Basket {
+    if is_rival(rival, empty) and rival.shares <= reach {
+      0 <= count <= rival.portions.size
+        and least(groups, [], rival.portions[..count].sum(portion => portion.shares))
+          <= rival.portions[..count].sum(portion => portion.subtotal.units + portion.fee.units)
+    }
+  }
+}
+
+proof fn least_with_pieces(groups: [Group], earlier: Int, pieces: [Piece], shares: Int, cost: Int) {
+  claim if can_buy(pieces, shares, cost) {
+    least(groups, pieces, earlier + shares) <= least(groups, [], earlier) + cost
+  }
+
+  if pieces.last() is some(piece) {
+    others = pieces[..pieces.size - 1]
+    least_with_pieces(groups, earlier, others, shares, cost)
+    least_with_pieces(groups, earlier, others, shares - piece.shares, cost - piece.cost)
+  }
+}
+
+proof fn market_is_cut(
+  groups: [Group],
+  group: Group,
+  empty: Basket,
+  places: [Place],
+  market: Int,
+  reach: Int,
+  divisible: Int,
+) {
+  require are_open_offers(places, empty), 0 <= market < empty.markets.size
+  require matches_all(groups, empty, reach, market), group.fee <= empty.markets[market].fee.units
+  require follows_all(
+    group.pieces,
+    empty,
+    reach,
+    on_market(places, market),
+    divisible,
+    empty.markets[market].lot,
+  )
+
+  spec now = if group.pieces.is_empty() { groups } else { groups + [group] }
+  claim matches_all(now, empty, reach, market + 1)
+
+  prove every rival: Basket {
+    if is_rival(rival, empty) and rival.shares <= reach {
+      least(now, [], rival.portions[..market + 1].sum(portion => portion.shares))
+        <= rival.portions[..market + 1].sum(portion => portion.subtotal.units + portion.fee.units)
+    }
+  } by {
+    market_adds_up(rival, empty, places, market)
+    own = rival.portions[market]
+    prove every fill in own.fills { fill.price.units * fill.shares >= 0 }
+    earlier = rival.portions[..market].sum(portion => portion.shares)
+    least_with_pieces(groups, earlier, group.pieces, own.shares, own.subtotal.units)
+  }
+}
+
+// A share costs at most the top price and the top fee.
+proof fn costs_are_in_reach() {
+  claim every rival: Basket { rival.cost.units < out_of_reach } by {
+    prove every portion in rival.portions {
+      portion.subtotal.units + portion.fee.units <= 30_000_000_000 * portion.shares
+    } by {
+      prove every fill in portion.fills {
+        fill.price.units * fill.shares <= 20_000_000_000 * fill.shares
+      }
+
+      prove portion.subtotal.units <= 20_000_000_000 * portion.shares
+    }
+
+    prove rival.cost.units <= 30_000_000_000 * rival.shares
+  }
+}
