@@ -44,6 +44,15 @@ test "a full board still takes updates, and drops only stale snapshots to make r
   expect board.store(snapshot("EAST", noon + 4s, "B"), noon + 6s) == :superseded
 }
 
+test "a board has room for 250,000 snapshots" {
+  var board = empty_board()
+  for n in 0..250_000 {
+    expect board.store(snapshot("EAST", noon, "S{n}"), noon) == :stored
+  }
+
+  expect board.store(snapshot("WEST", noon), noon) == :full
+}
+
 test "a market is stale unless its snapshot of that stock is recent" {
   var board = empty_board()
   expect board.store(snapshot("EAST", noon), noon) == :stored

@@ -178,12 +178,35 @@ fn large_totals(order: Order, markets: [Snapshot]) -> (Int, Money) {
 test "a large order makes room for a large whole offer" {
   markets = [offering([offer(50_001, 1)]), offering([whole(990_000, 2)])]
   expect large_totals(quantity(1_000_000), markets) == (1_000_000, 1_990_000)
+
+  one_market = [offering([offer(50_001, 1), whole(990_000, 2)])]
+  expect large_totals(quantity(1_000_000), one_market) == (1_000_000, 1_990_000)
 }
 
 test "a large order doesn't pay a fee that outweighs the saving" {
   markets = [offering([offer(50_000, 0.99)], fee: 1000), offering([offer(9_000_000, 1)])]
   expect large_totals(quantity(1_000_000), markets) == (1_000_000, 1_000_000)
   expect large_totals(budget(1_000_000), markets) == (1_000_000, 1_000_000)
+}
+
+test "a large order avoids a fee among three markets too" {
+  // No other market could fill it alone.
+  half = offering([offer(600_000, 1)])
+  few = offering([offer(50_000, 0.99)], fee: 1000)
+  expect large_totals(quantity(1_000_000), [few, half, half]) == (1_000_000, 1_000_000)
+
+  // Leaving out either market with a fee would only move the order to the other.
+  plenty = offering([offer(9_000_000, 0.99)], fee: 20_000)
+  free = offering([offer(9_000_000, 1)])
+  expect large_totals(quantity(1_000_000), [plenty, plenty, free]) == (1_000_000, 1_000_000)
+}
+
+test "a large order gives up its dearest shares to make room for one more lot" {
+  markets = [
+    offering([offer(400_000, 1), offer(400_000, 2)]),
+    offering([offer(600_000, 3)], lot: 100),
+  ]
+  expect large_totals(quantity(1_000_010), markets) == (1_000_010, 1_800_120)
 }
 
 test "a large order is filled to the last share" {
@@ -212,4 +235,9 @@ test "an order of 2,000 shares is searched exactly on the hardest full books" {
   markets = List.filled(16, offering(List.filled(64, offer(32, 10)), fee: 1))
   found = search(quantity(2000), markets)
   expect found.is_best and found.basket.cost == 20_001
+}
+
+test "only an order with a small table counts as quick" {
+  markets = [offering([offer(9_000_000, 2)])]
+  expect is_quick(quantity(1000), markets) and not is_quick(quantity(20_000), markets)
 }
