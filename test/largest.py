@@ -114,6 +114,29 @@ def try_longest_reply():
     assert sum(len(leg["fills"]) for leg in reply["quote"]["split"]) == 1024
 
 
+def try_enough_padding():
+    """README promises that 20,000 bytes is enough, so this makes every part of a reply long."""
+    offers = [{"price": 1_999_999.9999, "shares": 100_000}] * 62
+    offers += [{"price": 1_999_999.9999, "shares": 10_000}] * 2
+    publish("WIDEST", lambda: {"fee": 10**6, "lot": 1, "offers": offers})
+    datagram = request("WIDEST", {"id": "\x01" * 64, "quantity": 10**8})
+    reply = exchange(PREVIEW_PORT, datagram.ljust(20_000))
+    assert reply["status"] == "ok", reply
+    assert sum(len(leg["fills"]) for leg in reply["quote"]["split"]) == 1024
+
+
+def try_junk():
+    """Junk gets no reply, and the next datagram from the same sender is answered."""
+    for junk in [b"", b"\xff" * MAX_DATAGRAM, b"[" * MAX_DATAGRAM]:
+        with connect(FEED_PORT) as stranger, connect(PREVIEW_PORT) as app:
+            stranger.send(junk)
+            app.send(junk)
+            app.send(request("JUNK", {"quantity": 1}).ljust(1200))
+            assert json.loads(app.recv(MAX_DATAGRAM))["status"] == "ok"
+            publish("JUNK", lambda: {"fee": 0, "lot": 1, "offers": []})
+            assert select.select([stranger, app], [], [], 0)[0] == []
+
+
 def waiting_statuses(client):
     statuses = set()
     while select.select([client], [], [], 0)[0]:
@@ -150,6 +173,8 @@ def main():
         assert server.stdout.readline() == b"ready\n"
         try_full_books()
         try_longest_reply()
+        try_enough_padding()
+        try_junk()
         try_flood()
         server.terminate()
         assert server.wait(10) == 0
