@@ -25,8 +25,11 @@ The spec leaves these open. Each has the answer that the program gives today.
 6. When the reply says that its split is the best, no other gets me more shares, or as many for less.
 7. Only the feed can change the offers. A preview changes nothing, and a late or repeated snapshot
    never replaces a newer one.
+8. My quote is for the order that I sent, from each market's latest stored snapshot of that stock.
+9. No reply gives away the feed's key.
 
 ## Other rules
+- In a request, a `null` quantity, budget or limit counts as missing. So `"limit":null` is no limit.
 - All markets trade in one currency, and nothing is rounded to cents.
 - A stock that no market has sent isn't an error. Its quote is empty, and every market is stale. To
   say that it has nothing on offer, a market sends a snapshot with no offers.

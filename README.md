@@ -99,23 +99,55 @@ least as new is held), `stale`, `from_the_future` (by over a second), `unknown_m
 
 ## What's proved, and what's tested
 
-Proved of every quote, whether or not it's the best:
+### Proved
+
+Of every quote, whether or not it's the best:
+- It's for the request that was sent: its id, its stock, its quantity or budget, and its limit.
 - It takes no more shares than an offer holds, and none above the limit price. It takes whole lots,
   and all or none of a whole offer.
 - Its cost is exactly its shares at their offers' prices, plus one fee for each market that it buys
   on. The average price is that cost for each share, rounded up.
 - It never exceeds the quantity or the budget, and what's filled and what's left add up to that.
-- It uses only snapshots of that stock that were fresh when the request was taken up, and it names
-  exactly the markets that had none.
+- It uses only the held snapshots of that stock that were within `--max-age` when the request was
+  taken up, and it names exactly the markets that had none.
 
-Also proved: a snapshot is refused if it's no newer than the one in use, and the reply to a preview
-is at most three times the size of its request.
+When `is_best` is true, no legal split has more shares, or as many for less. That proof covers the
+table of least costs. Reading the split back out of the table is **checked on every call**, and a
+split that didn't come to the table's shares and cost would get no reply.
 
-Only tested:
-- That the split is the best when it says so, or buys anything at all. Small generated orders are
-  compared with a list of every possible split. Larger ones are tested by examples.
-- Reading requests and snapshots, handing them to the proved code, and writing replies.
-- The feed's signatures, that a preview changes nothing, and previews that race with snapshots.
-- The largest books and orders, which take under 20 ms each, and a flood of them (test/largest.py).
+Of the feed:
+- Only a datagram that's signed with `FEED_KEY` gets a receipt or changes the offers. A preview
+  changes nothing. A receipt is made from the snapshot and its outcome, and not from the key.
+- A valid, signed snapshot is stored just as it was sent, unless its market is unknown, it's too old
+  or too far ahead, one at least as new is in use, or the board is full. The receipt says which.
+- A stored snapshot is the one that's then in use, even if it has no offers. Every other market and
+  stock keeps the one that it had in use, and a late or repeated snapshot never replaces that.
 
-Arithmetic and indexes are checked at run time, and a failed check would lose only that one reply.
+Of the replies:
+- A request that's recognized and valid gets a quote, or `busy` if it's a large order. The JSON
+  that's sent holds that reply, unless the request was too short for it.
+- The reply to a preview is at most three times the size of its request, and the server sends
+  nothing but its answers to datagrams.
+
+### Where the proofs stop
+
+They're about calls that finish. Arithmetic and indexes are checked at run time, and a failed check
+would lose only that one reply. They take on trust the system's clock, and the standard library's
+JSON, HMAC, command line and shared state.
+
+### Only tested
+
+- That `is_best` is true for a quantity of up to 2,000, and which orders count as large.
+- How good a split is when `is_best` is false, or that it buys anything at all. Generated orders
+  never do worse than taking the cheapest offers first, and examples cover each improvement on that.
+- That a full board finds all of its stale snapshots to drop, and the defaults of 250,000 and 5s.
+- Recognizing a request by its `type`, the members' names and ranges, and the refusals' messages.
+- That the board which the feed changes is the one that later previews read.
+- That a reply is sent, and to the right sender, even when apps and the feed race.
+- That no reply on the previews' port depends on the key. The limits in package.stet also keep the
+  key's text from that code.
+- The largest books and orders, the padding that they need, junk, and a flood (test/largest.py). The
+  largest orders were measured at under 20 ms each, which no test enforces.
+
+The search is also compared with a list of every split, on generated orders with small and large
+lots, and the board with a plain list of snapshots.
