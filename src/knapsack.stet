@@ -181,7 +181,12 @@ pub fn Knapsack.fill(self, take basket: Basket) -> Basket {
 
   var costs = List.filled(@cells, out_of_reach), choices = List<Choices>()
   costs[0] = 0
-  for at in 0..@groups.size { choices.push(@add_group(edit costs, at)) }
+  for at in 0..@groups.size {
+    // No cell costs more than the markets so far could sell its shares for.
+    invariant are_lowest(costs, @groups[..at], [], @stride)
+
+    choices.push(@add_group(edit costs, at))
+  }
 
   cash = match basket.order.goal {
     :quantity(_) => out_of_reach - 1

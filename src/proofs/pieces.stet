@@ -197,6 +197,7 @@ proof fn follows_offer(
   prove last_price(rival, done + [place]) == price
 }
 
+// `follows_offer`, for every rival at once.
 proof fn offer_is_cut(
   pieces: [Piece],
   added: [Piece],
@@ -228,6 +229,7 @@ proof fn offer_is_cut(
   spec now_divisible = if whole { divisible } else { divisible + shares }
   claim follows_all(pieces + added, empty, reach, here[..at + 1], now_divisible, lot)
 
+  // A market's own offers are cheapest first too, so the latest price never falls.
   prove every i in 0..here.size {
     every j in 0..i { price_at(empty, here[j]) <= price_at(empty, here[i]) }
   }
@@ -266,6 +268,7 @@ proof fn least_with_pieces(groups: [Group], earlier: Int, pieces: [Piece], share
   }
 }
 
+// A rival that buys on this market pays its fee, and one that doesn't is matched without the group.
 proof fn market_is_cut(
   groups: [Group],
   group: Group,
