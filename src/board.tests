@@ -1,3 +1,4 @@
+import tasks
 import ./market { Offers }
 import ./samples { offer }
 
@@ -51,6 +52,22 @@ test "a board has room for 250,000 snapshots" {
   }
 
   expect board.store(snapshot("WEST", noon), noon) == :full
+}
+
+// Filling this board takes a small part of the limit, and looking through it for each snapshot
+// takes many times the limit.
+test "a full board refuses a burst of snapshots quickly" {
+  tasks.isolated(limits: tasks.Limits { cpu: :total(2s) }, () => {
+    var board = Board { ..empty_board(), capacity: 50_000 }
+    for n in 0..50_000 {
+      expect board.store(snapshot("EAST", noon, "S{n}"), noon) == :stored
+    }
+
+    for n in 0..50_000 {
+      now = noon + 20us * n
+      expect board.store(snapshot("WEST", now, "S{n}"), now) == :full
+    }
+  })
 }
 
 test "a market is stale unless its snapshot of that stock is recent" {
