@@ -70,6 +70,23 @@ test "a full board refuses a burst of snapshots quickly" {
   })
 }
 
+// The feed and the previews share a core, so no kind of traffic may cost a pass over the board each
+// time. Snapshots that arrive 4.49s old fill the board, and then go stale one by one.
+test "no traffic makes the board's work grow with its size" {
+  stocks = each(4000, 6000, 20_000)
+  age = each(0s, 4.49s, 6s, -2s)
+  clock_step = each(0s, 100us, -100us)
+  tasks.isolated(limits: tasks.Limits { cpu: :total(200ms) }, () => {
+    var board = Board { ..empty_board(), capacity: 5000 }
+    for n in 0..20_000 {
+      now = noon + clock_step * n
+      symbol: Name = "S{n % stocks}"
+      _ = board.store(snapshot("EAST", now - age, symbol), now)
+      expect board.view(symbol, now).stale.has("WEST")
+    }
+  })
+}
+
 test "a market is stale unless its snapshot of that stock is recent" {
   var board = empty_board()
   expect board.store(snapshot("EAST", noon), noon) == :stored
