@@ -95,7 +95,8 @@ a wrong signature gets no reply. A snapshot replaces all of its market's offers 
 
 The receipt repeats `market`, `symbol` and `as_of`. Its `status` is `stored`, `superseded` (one at
 least as new is held), `stale`, `from_the_future` (by over a second), `unknown_market` or `full`
-(250,000 fresh snapshots are held, which take up to 400 MB). An `invalid` one has just a `message`.
+(250,000 snapshots are held, which take up to 400 MB, and none has been stale for over 100 ms). An
+`invalid` one has just a `message`.
 
 ## What's proved, and what's tested
 
@@ -140,7 +141,8 @@ JSON, HMAC, command line and shared state.
 - That `is_best` is true for a quantity of up to 2,000, and which orders count as large.
 - How good a split is when `is_best` is false, or that it buys anything at all. Generated orders
   never do worse than taking the cheapest offers first, and examples cover each improvement on that.
-- That a full board finds all of its stale snapshots to drop, and the defaults of 250,000 and 5s.
+- That a full board finds all of its stale snapshots to drop, without slowing the server down, and
+  the defaults of 250,000 and 5s.
 - Recognizing a request by its `type`, the members' names and ranges, and the refusals' messages.
 - That the board which the feed changes is the one that later previews read.
 - That a reply is sent, and to the right sender, even when apps and the feed race.

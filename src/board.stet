@@ -8,6 +8,10 @@ import ./quote { are_different }
 // would stay fresh, and shut out every real one, until then.
 const max_clock_skew = 1s
 
+// Looking through a full board for stale snapshots takes as long as storing dozens, so it's done no
+// more often than this.
+const cleanup_interval = 100ms
+
 pub shared port SharedBoard = SharedState<Board>
 
 pub type Markets = List<Name>
@@ -22,6 +26,7 @@ pub type Board {
   max_age: MaxAge,
   capacity: Size = 250_000,
   snapshots: Table<(Text, Text), Snapshot> = Table(),  // by symbol and market
+  cleaned_at: Moment = Moment.epoch(),                 // when stale snapshots were last looked for
 }
   claim every key: (Text, Text) {
     if @snapshots.get(key) is some(held) { held.symbol == key.0 and held.market == key.1 }
@@ -59,9 +64,13 @@ spec fn Board.outcome_of(self, snapshot: Snapshot, now: Moment) -> Outcome {
   if held.as_of >= snapshot.as_of { :superseded } else { :stored }
 }
 
+spec fn Board.has_settings_of(self, was: Board) -> Bool {
+  identical(self, Board { ..was, snapshots: @snapshots, cleaned_at: @cleaned_at })
+}
+
 // The board is as it was, except that it may have lost snapshots that weren't in use.
 spec fn Board.keeps_all_in_use(self, was: Board, now: Moment) -> Bool {
-  identical(self, Board { ..was, snapshots: @snapshots }) and every key: (Text, Text) {
+  @has_settings_of(was) and every key: (Text, Text) {
     @snapshots.get(key) == was.snapshots.get(key)
       or (not @snapshots.has(key) and was.in_use(key.0, key.1, now) is none)
   }
@@ -70,6 +79,7 @@ spec fn Board.keeps_all_in_use(self, was: Board, now: Moment) -> Bool {
 fn Board.drop_stale(edit self, now: Moment) {
   claim @keeps_all_in_use(old self, now)
 
+  @cleaned_at = now
   for key in @snapshots.keys_where((_, held) => not is_fresh(held.as_of, now, @max_age)) {
     // A proof knows nothing of what `keys_where` returns, so each row is looked at again.
     if not is_fresh(@snapshots.at(key).as_of, now, @max_age) { @snapshots.remove(key) }
@@ -98,7 +108,7 @@ pub fn Board.store(edit self, take snapshot: Snapshot, now: Moment) -> Outcome {
     }
   }
 
-  claim identical(self, Board { ..was, snapshots: @snapshots })
+  claim @has_settings_of(was)
 
   // A snapshot that's in use is only ever replaced by a newer one.
   claim if (old self).snapshots.get((old snapshot.symbol, old snapshot.market)) is some(held) {
@@ -117,7 +127,8 @@ pub fn Board.store(edit self, take snapshot: Snapshot, now: Moment) -> Outcome {
     // If our clock was set back, the held one can be too far ahead to use, and has to give way.
     if held.as_of >= snapshot.as_of and is_fresh(held.as_of, now, @max_age) { return :superseded }
   } else if @snapshots.size() >= @capacity {
-    @drop_stale(now)
+    // The clock may have been set back since the last time.
+    if (now - @cleaned_at).abs() >= cleanup_interval { @drop_stale(now) }
     if @snapshots.size() >= @capacity { return :full }
   }
 

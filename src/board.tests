@@ -45,6 +45,15 @@ test "a full board still takes updates, and drops only stale snapshots to make r
   expect board.store(snapshot("EAST", noon + 4s, "B"), noon + 6s) == :superseded
 }
 
+test "a full board makes room within 100 ms of a snapshot's going stale" {
+  var board = Board { ..empty_board(), capacity: 1 }
+  expect board.store(snapshot("EAST", noon - 5s, "A"), noon) == :stored
+  expect board.store(snapshot("EAST", noon, "B"), noon) == :full
+  expect board.store(snapshot("EAST", noon, "B"), noon + 99ms) == :full
+  expect board.store(snapshot("EAST", noon, "B"), noon + 100ms) == :stored
+  expect board.store(snapshot("EAST", noon - 1h, "C"), noon - 1h) == :stored
+}
+
 test "a board has room for 250,000 snapshots" {
   var board = empty_board()
   for n in 0..250_000 {
@@ -104,8 +113,9 @@ type Seconds = Int where -2 <= it <= 6
 type Step = send(Market, Symbol, age: Seconds, has_offers: Bool) | move_clock(Seconds)
 
 // The model, which keeps a plain list. It looks for room only when it has none, as the board does,
-// since a stale snapshot comes back into use if the clock is set back.
-type PlainBoard { held: List<Snapshot> = [], now: Moment = noon }
+// since a stale snapshot comes back into use if the clock is set back. The clock moves by whole
+// seconds, so it looks again whenever the time is different.
+type PlainBoard { held: List<Snapshot> = [], now: Moment = noon, looked_at: Moment? = none }
 
 fn PlainBoard.usable(self) -> List<Snapshot> {
   @held.filter(held => -1s <= @now - held.as_of <= 5s)
@@ -118,7 +128,11 @@ fn PlainBoard.store(edit self, sent: Snapshot) -> Outcome {
   if rivals.any(held => held.as_of >= sent.as_of) { return :superseded }
 
   @held.retain(held => held.market != sent.market or held.symbol != sent.symbol)
-  if @held.size == 2 { @held = @usable() }
+  if @held.size == 2 and @looked_at != @now {
+    @held = @usable()
+    @looked_at = @now
+  }
+
   if @held.size == 2 { return :full }
   @held.push(sent)
   :stored
