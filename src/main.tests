@@ -3,6 +3,7 @@ import codec
 import json
 import sha256
 import tasks
+import time
 import server/scenarios { checkpoint, run_command, send_sigterm, udp_connect_to, wait, write_bytes }
 
 with scenarios
@@ -29,8 +30,12 @@ fn send(client: Str, port: net.Port, datagram: Str) -> Text {
 fn server_time() -> Moment { Moment.from_ms(checkpoint().at) }
 
 // `terms` is the snapshot's other members.
+fn dated_snapshot(market: Str, terms: Str, as_of: Str) -> Text {
+  `{"market":"` + market + `","symbol":"ACME","as_of":"` + "{as_of}\",{terms}" + "}"
+}
+
 fn snapshot(market: Str, terms: Str, age: Duration = 0s) -> Text {
-  `{"market":"` + market + `","symbol":"ACME","as_of":"` + "{server_time() - age}\",{terms}" + "}"
+  dated_snapshot(market, terms, "{server_time() - age}")
 }
 
 fn signed(body: Str, key: Str = feed_key) -> Text {
@@ -170,6 +175,16 @@ test "a snapshot with no offers withdraws its own market's, and an invalid one w
     expect status_of(publish(snapshot("WEST", `"fee":0,"lot":0,"offers":[]`))) == "invalid"
     reply = ask(`"quantity":250`)
     expect reply.contains(`"shares":200,"cost":2022.5000,`) and reply.ends_with(`"stale":[]}`)
+  })
+}
+
+test "a snapshot that's newer by less than a microsecond withdraws an offer" {
+  with_server(() => {
+    second = time.format(server_time())[..19]
+    one_offer = `"fee":0,"lot":1,"offers":[{"price":1,"shares":5}]`
+    expect status_of(publish(dated_snapshot("EAST", one_offer, "{second}.000000100Z"))) == "stored"
+    expect status_of(publish(dated_snapshot("EAST", no_offers, "{second}.000000900Z"))) == "stored"
+    expect ask(`"quantity":5`).contains(`"split":[]`)
   })
 }
 
