@@ -88,7 +88,7 @@ a wrong signature gets no reply. A snapshot replaces all of its market's offers 
 | Member | |
 |-|-|
 | `market`, `symbol` | One of the server's markets, and the stock. |
-| `as_of` | When the offers stood so, in RFC 3339. |
+| `as_of` | When the offers stood so, in RFC 3339. It's kept to the nanosecond, and repeated in UTC. |
 | `fee` | Charged once if the order buys anything on this market. From 0 to 1,000,000. |
 | `lot` | Shares are taken from each offer in multiples of this. |
 | `offers` | Up to 64, in any order. Each has a `price` of up to 2,000,000, up to 100,000,000 `shares`, and `"whole":true` if it's all or none. |

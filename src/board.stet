@@ -1,6 +1,7 @@
 // The latest snapshot from each market for each stock. It's the server's only state.
 import json { Json }
 import shared_state { SharedState, Table, Visitor }
+import time { Timestamp }
 import ./market { Name, Snapshot, max_markets }
 import ./quote { are_different }
 
@@ -41,8 +42,8 @@ pub fn new(take markets: Markets, max_age: MaxAge) -> SharedState<Board> {
   shared_state.new(Board { markets, max_age }, Board.visit_tables)
 }
 
-fn is_fresh(as_of: Moment, now: Moment, max_age: Duration) -> Bool {
-  now - as_of <= max_age and as_of - now <= max_clock_skew
+fn is_fresh(as_of: Timestamp, now: Moment, max_age: Duration) -> Bool {
+  now - as_of.moment() <= max_age and as_of.moment() - now <= max_clock_skew
 }
 
 pub type Outcome = stored | superseded | stale | from_the_future | unknown_market | full
@@ -52,14 +53,14 @@ pub Outcome is Json
 // `is_fresh` breaks a claim.
 spec fn Board.in_use(self, symbol: Str, market: Str, now: Moment) -> Snapshot? {
   held = try @snapshots.get((symbol, market))
-  if now - @max_age <= held.as_of <= now + 1s { held } else { none }
+  if now - @max_age <= held.as_of.moment() <= now + 1s { held } else { none }
 }
 
 // What becomes of a snapshot, if there's room for it.
 spec fn Board.outcome_of(self, snapshot: Snapshot, now: Moment) -> Outcome {
   if not @markets.has(snapshot.market) { return :unknown_market }
-  if snapshot.as_of > now + 1s { return :from_the_future }
-  if snapshot.as_of < now - @max_age { return :stale }
+  if snapshot.as_of.moment() > now + 1s { return :from_the_future }
+  if snapshot.as_of.moment() < now - @max_age { return :stale }
   held = @in_use(snapshot.symbol, snapshot.market, now) else return :stored
   if held.as_of >= snapshot.as_of { :superseded } else { :stored }
 }
@@ -112,14 +113,14 @@ pub fn Board.store(edit self, take snapshot: Snapshot, now: Moment) -> Outcome {
 
   // A snapshot that's in use is only ever replaced by a newer one.
   claim if (old self).snapshots.get((old snapshot.symbol, old snapshot.market)) is some(held) {
-    if held.as_of >= old snapshot.as_of and held.as_of <= now + 1s { result != :stored }
+    if held.as_of >= old snapshot.as_of and held.as_of.moment() <= now + 1s { result != :stored }
   }
 
   claim if result is not :stored and result is not :full { identical(self, old self) }
 
   if not @markets.has(snapshot.market) { return :unknown_market }
   if not is_fresh(snapshot.as_of, now, @max_age) {
-    return if snapshot.as_of > now { :from_the_future } else { :stale }
+    return if snapshot.as_of.moment() > now { :from_the_future } else { :stale }
   }
 
   key: (Text, Text) = (snapshot.symbol, snapshot.market)
@@ -144,7 +145,7 @@ pub type View { pub readonly fresh: List<Snapshot>, pub readonly stale: List<Nam
 // is down is still named.
 pub fn Board.view(self, symbol: Name, now: Moment) -> View {
   claim every snapshot in result.fresh {
-    snapshot.symbol == symbol and now - @max_age <= snapshot.as_of <= now + 1s
+    snapshot.symbol == symbol and now - @max_age <= snapshot.as_of.moment() <= now + 1s
   }
 
   claim result.fresh == @markets.filter_map(name => @in_use(symbol, name, now))

@@ -7,7 +7,7 @@ const noon = Moment.from_seconds(1_800_000_000)
 fn empty_board() -> Board { Board { markets: ["EAST", "WEST"], max_age: 5s } }
 
 fn snapshot(market: Name, as_of: Moment, symbol: Name = "ACME") -> Snapshot {
-  Snapshot { market, symbol, as_of, fee: 0, lot: 1, offers: [] }
+  Snapshot { market, symbol, as_of: Timestamp.of(as_of), fee: 0, lot: 1, offers: [] }
 }
 
 test "only a newer snapshot replaces a market's last one" {
@@ -118,12 +118,12 @@ type Step = send(Market, Symbol, age: Seconds, has_offers: Bool) | move_clock(Se
 type PlainBoard { held: List<Snapshot> = [], now: Moment = noon, looked_at: Moment? = none }
 
 fn PlainBoard.usable(self) -> List<Snapshot> {
-  @held.filter(held => -1s <= @now - held.as_of <= 5s)
+  @held.filter(held => -1s <= @now - held.as_of.moment() <= 5s)
 }
 
 fn PlainBoard.store(edit self, sent: Snapshot) -> Outcome {
-  if @now - sent.as_of > 5s { return :stale }
-  if @now - sent.as_of < -1s { return :from_the_future }
+  if @now - sent.as_of.moment() > 5s { return :stale }
+  if @now - sent.as_of.moment() < -1s { return :from_the_future }
   rivals = @usable().filter(held => held.market == sent.market and held.symbol == sent.symbol)
   if rivals.any(held => held.as_of >= sent.as_of) { return :superseded }
 

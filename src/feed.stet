@@ -4,10 +4,11 @@ import json { Json }
 import settings { Secret }
 import sha256
 import shared_state
+import time { Timestamp }
 import ./board { Board, Outcome, SharedBoard }
 import ./market { Name, Snapshot }
 
-data Receipt is Json { status: Outcome, market: Name, symbol: Name, as_of: Moment }
+data Receipt is Json { status: Outcome, market: Name, symbol: Name, as_of: Timestamp }
 data Rejection is Json { status: Text = "invalid", message: Text }
 
 // A datagram is its body's HMAC-SHA-256 in hex, a space, and the body.

@@ -3,7 +3,7 @@ import codec
 import json
 import sha256
 import tasks
-import time
+import time { Timestamp }
 import server/scenarios { checkpoint, run_command, send_sigterm, udp_connect_to, wait, write_bytes }
 
 with scenarios
@@ -185,6 +185,32 @@ test "a snapshot that's newer by less than a microsecond withdraws an offer" {
     expect status_of(publish(dated_snapshot("EAST", one_offer, "{second}.000000100Z"))) == "stored"
     expect status_of(publish(dated_snapshot("EAST", no_offers, "{second}.000000900Z"))) == "stored"
     expect ask(`"quantity":5`).contains(`"split":[]`)
+  })
+}
+
+type Nanos = Int where 0 <= it < 500_000_000
+type DecimalPlace = Int where 0 <= it <= 8
+
+test "the later of two snapshots is used, in either order, and its time is repeated exactly" (
+  nanos: Nanos,
+  differing_place: DecimalPlace,
+  is_reordered: Bool,
+) {
+  with_server(() => {
+    second = time.format(server_time())[..19]
+    earlier = "{second}.{nanos.zero_pad(9)}Z"
+    later = "{second}.{(nanos + 10.pow(differing_place)).zero_pad(9)}Z"
+    sent: List<(Text, Int)> = [(earlier, 1), (later, 2)]
+    for (as_of, price) in if is_reordered { sent.reversed() } else { sent } {
+      terms = "\"fee\":0,\"lot\":1,\"offers\":[\{\"price\":{price},\"shares\":1\}]"
+      receipt = json.parse(publish(dated_snapshot("EAST", terms, as_of)))
+      expect Timestamp.parse(receipt.at("as_of").text()) == Timestamp.parse(as_of)
+    }
+
+    reply = json.parse(ask(`"quantity":1`))
+    leg = reply.at("quote").at("split").item(0)
+    expect leg.at("cost").float() == 2
+    expect Timestamp.parse(leg.at("as_of").text()) == Timestamp.parse(later)
   })
 }
 

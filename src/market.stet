@@ -2,6 +2,7 @@
 //
 // The ranges keep the cost of the largest order inside an Int, and its reply inside one datagram.
 import json { Json }
+import time { Timestamp }
 
 pub const max_markets = 16
 pub const max_offers = 64
@@ -31,8 +32,8 @@ pub type Offers = List<Offer> where it.size <= max_offers
 pub data Snapshot is Json {
   market: Name,
   symbol: Name,
-  as_of: Moment,
-  fee: Fee,     // It's charged once for an order that buys anything here.
-  lot: Shares,  // Shares are taken from an offer in multiples of this.
+  as_of: Timestamp,  // Two snapshots can be nanoseconds apart, which a Moment couldn't tell.
+  fee: Fee,          // It's charged once for an order that buys anything here.
+  lot: Shares,       // Shares are taken from an offer in multiples of this.
   offers: Offers,
 }

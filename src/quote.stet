@@ -1,5 +1,6 @@
 // A basket as the investor sees it.
 import json { Json }
+import time { Timestamp }
 import ./basket { Basket, Fill, Portion, is_allowed, is_allowed_portion }
 import ./market { Money, Name, Snapshot }
 import ./order { Order }
@@ -7,7 +8,7 @@ import ./order { Order }
 // The part of an order that goes to one market.
 pub data Leg is Json {
   market: Name,
-  as_of: Moment,
+  as_of: Timestamp,
   shares: Size,
   fee: Money,
   cost: Money,  // with the fee

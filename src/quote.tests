@@ -17,7 +17,7 @@ fn quote_of(order: Order, places: [(Size, Size)]) -> Quote {
 test "a quote lists only the markets and the offers that it uses" {
   expect json.encode(quote_of(quantity(3), [(1, 1)]))
     == `{"shares":2,"cost":21.0000,"fees":1.0000,"average_price":10.5000,"unfilled_shares":1,`
-      + `"split":[{"market":"WEST","as_of":"1970-01-01T00:00:00.000Z","shares":2,"fee":1.0000,`
+      + `"split":[{"market":"WEST","as_of":"1970-01-01T00:00:00Z","shares":2,"fee":1.0000,`
       + `"cost":21.0000,"fills":[{"offer":1,"price":10.0000,"shares":2}]}]}`
 }
 

@@ -1,4 +1,5 @@
 // Short ways to write markets and orders in tests.
+import time { Timestamp }
 import ./market { Fee, Name, Offer, Offers, Price, Shares, Snapshot }
 import ./order { Budget, Order }
 
@@ -12,7 +13,7 @@ pub fn offering(
   lot: Shares = 1,
   name: Name = "EAST",
 ) -> Snapshot {
-  Snapshot { market: name, symbol: "ACME", as_of: Moment.epoch(), fee, lot, offers }
+  Snapshot { market: name, symbol: "ACME", as_of: Timestamp.of(Moment.epoch()), fee, lot, offers }
 }
 
 pub fn quantity(shares: Shares, limit: Price? = none) -> Order {

@@ -38,7 +38,7 @@ def publish(symbol, make_terms):
     """Gives every market a snapshot of the symbol, and returns them by market."""
     books = {}
     for market in MARKETS:
-        as_of = datetime.now(timezone.utc).isoformat()
+        as_of = datetime.now(timezone.utc).strftime("%Y-%m-%dT%H:%M:%S.%f999Z")  # at its longest
         body = json.dumps({"market": market, "symbol": symbol, "as_of": as_of, **make_terms()})
         signature = hmac.new(KEY.encode(), body.encode(), "sha256").hexdigest()
         receipt = exchange(FEED_PORT, f"{signature} {body}".encode())
