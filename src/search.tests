@@ -183,6 +183,17 @@ test "a large order makes room for a large whole offer" {
   expect large_totals(quantity(1_000_000), one_market) == (1_000_000, 1_990_000)
 }
 
+test "a large order is filled if that takes several whole offers together" {
+  markets = [
+    offering([offer(422_617, 10.23), whole(428_187, 10.5)], fee: 25),
+    offering([offer(8685, 10.47), whole(193_002, 10.01)]),
+  ]
+  expect totals(quantity(918_000), markets) == (918_000, 9_464_315.05)
+
+  blocks = [whole(400_001, 10), whole(300_000, 10.01), whole(300_000, 10.02), whole(300_000, 10.03)]
+  expect totals(quantity(900_000), [offering(blocks)]) == (900_000, 9_018_000)
+}
+
 test "a large order doesn't pay a fee that outweighs the saving" {
   markets = [offering([offer(50_000, 0.99)], fee: 1000), offering([offer(9_000_000, 1)])]
   expect large_totals(quantity(1_000_000), markets) == (1_000_000, 1_000_000)
