@@ -159,6 +159,43 @@ test "a split that's called the best is, with large lots and odd prices too" (se
   expect not sweep(empty, open_offers(empty)).is_better_than(found.basket)
 }
 
+// Offers of any size, at any price, of which no more than eight are whole.
+fn random_book(edit rng: random.Rng) -> List<Snapshot> {
+  var markets = List<Snapshot>(), wholes_left = 8
+  for _ in 0..1 + rng.below(4) {
+    lot = [1, 1, 10][rng.below(3)]
+    var offers = List<Offer>()
+    for _ in 0..1 + rng.below(4) {
+      is_whole = wholes_left > 0 and rng.below(3) > 0
+      if is_whole { wholes_left -= 1 }
+      price = Money.units(100_000 + rng.below(50_000))
+      offers.push(Offer { price, shares: lot * (1 + rng.below(2000 / lot)), whole: is_whole })
+    }
+
+    markets.push(offering(offers, fee: Money(rng.below(2) * rng.below(30)), lot))
+  }
+
+  markets
+}
+
+// With no work allowed, the search has only its sweeps. The exact search is proved to be the best.
+test "with up to eight whole offers, a large order misses less than a lot and what the fees buy" (
+  seed: u64,
+) {
+  var rng = random.new(seed)
+  markets = random_book(edit rng)
+  shares = 1 + rng.below(markets.sum(market => market.offers.sum(offer => offer.shares)))
+  largest_lot = markets.map(market => market.lot).max() else panic("there's a market")
+  fees_in_shares = markets.sum(market => market.fee.units).ceil_div(100_000)
+  allowances = [(quantity(shares), 0), (budget(Money(12 * shares)), fees_in_shares)]
+  for (order, allowance) in allowances {
+    best = search(order, markets)
+    expect best.is_best
+    missed = best.basket.shares - search(order, markets, max_work: 0).basket.shares
+    expect missed < largest_lot + allowance
+  }
+}
+
 test "millions of shares are searched exactly if they come in large lots" {
   markets = [
     offering([offer(4_000_000, 1)], lot: 1_000_000),
