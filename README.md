@@ -75,6 +75,9 @@ three times its request's size. 1,200 bytes is enough for most orders, and 20,00
 - The split has the most shares that can be had, at the least cost for that many. That's a knapsack
   problem, so past a fixed amount of work the server settles for a good split, and `is_best` is
   false. It's always true for a quantity of up to 2,000, and often for far more.
+- When `is_best` is false, a cheaper split may exist, and some of what's called unfilled may be
+  available. If the stock has at most eight whole offers, the quote misses less than one lot, and
+  for a budget what the markets' fees would buy as well. With more of them, there's no such limit.
 - `cost` includes fees. So does `average_price`, which is rounded up, and missing if nothing is
   bought. A budget's quote has `unspent_budget` in place of `unfilled_shares`.
 - A fill's `offer` is that offer's position in its market's snapshot, from 0.
@@ -140,7 +143,8 @@ JSON, HMAC, command line and shared state.
 
 - That `is_best` is true for a quantity of up to 2,000, and which orders count as large.
 - How good a split is when `is_best` is false, or that it buys anything at all. Generated orders
-  never do worse than taking the cheapest offers first, and examples cover each improvement on that.
+  never do worse than taking the cheapest offers first, and with up to eight whole offers they miss
+  no more than is said above. Examples cover the other improvements.
 - That a full board finds all of its stale snapshots to drop, without slowing the server down, and
   the defaults of 250,000 and 5s.
 - Recognizing a request by its `type`, the members' names and ranges, and the refusals' messages.

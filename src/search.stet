@@ -3,7 +3,7 @@ import ./basket { Basket }
 import ./knapsack { Knapsack, most_shares }
 import ./market { Snapshot }
 import ./order { Order }
-import ./sweep { improved_sweep, open_offers, sweep }
+import ./sweep { combined_sweep, improved_sweep, open_offers, sweep }
 
 // `is_best` is false if the order was too large to compare every split.
 pub data Found { basket: Basket, is_best: Bool }
@@ -22,7 +22,12 @@ pub fn search(order: Order, markets: [Snapshot], max_work: Int = knapsack.max_wo
   // the better start. So both are refined.
   plain = refine(sweep(empty, open_offers(empty)), max_work / 2)
   improved = refine(improved_sweep(empty), max_work / 2)
-  Found { basket: if improved.is_better_than(plain) { improved } else { plain }, is_best: false }
+  var best = if improved.is_better_than(plain) { improved } else { plain }
+
+  combined = combined_sweep(empty)
+  if combined.is_better_than(best) { best = refine(combined, max_work / 2) }
+
+  Found { basket: best, is_best: false }
 }
 
 // Whether `search` would take only a fraction of a millisecond, as it does for most orders.

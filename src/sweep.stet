@@ -2,6 +2,9 @@
 import ./basket { Basket, Place }
 import ./market { max_shares }
 
+// Each whole offer that's tried in every combination doubles the number of sweeps.
+const max_combined = 8
+
 pub spec fn price_at(basket: Basket, place: Place) -> Int {
   market = basket.markets.get(place.market) else return 0
   offer = market.offers.get(place.offer) else return 0
@@ -97,6 +100,26 @@ pub fn improved_sweep(take empty: Basket) -> Basket {
       leader.consider(moved_to_front(leader.sequence, place => place == block))
     }
   }
+
+  leader.basket
+}
+
+// Several whole offers may fit an order together, though none of them helps alone. So this tries
+// every combination of the largest ones, and fills the rest of the order cheapest first.
+pub fn combined_sweep(take empty: Basket) -> Basket {
+  claim result.is_for(old empty.order, old empty.markets)
+
+  by_price = open_offers(empty)
+  var blocks = by_price.filter(place => empty.offer(place).whole)
+  blocks.sort_by_int(place => -empty.offer(place).shares)
+  blocks.truncate(max_combined)
+  others = by_price.filter(place => not blocks.has(place))
+
+  var combinations: List<List<Place>> = [[]]
+  for block in blocks { combinations += combinations.map(chosen => chosen + [block]) }
+
+  var leader = Leader { sequence: others, basket: sweep(empty, others) }
+  for chosen in combinations[1..] { leader.consider(chosen + others) }
 
   leader.basket
 }
