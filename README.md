@@ -56,7 +56,7 @@ a decimal and not as a float. A market's name or a symbol is 1 to 24 of `A-Z 0-9
 
 | Member | |
 |-|-|
-| `type` | `"preview"`. A datagram without it gets no reply. |
+| `type` | `"preview"`. A datagram gets no reply if it lacks this, isn't JSON or repeats a member. |
 | `id` | A string of 1 to 64 bytes, which the reply repeats. |
 | `symbol` | The stock. |
 | `quantity` or `budget` | Up to 100,000,000 shares, or up to 1,000,000,000,000 in cash with fees. |
@@ -76,8 +76,9 @@ three times its request's size. 1,200 bytes is enough for most orders, and 20,00
   problem, so past a fixed amount of work the server settles for a good split, and `is_best` is
   false. It's always true for a quantity of up to 2,000, and often for far more.
 - When `is_best` is false, a cheaper split may exist, and some of what's called unfilled may be
-  available. If the stock has at most eight whole offers, the quote misses less than one lot, and
-  for a budget what the markets' fees would buy as well. With more of them, there's no such limit.
+  available. If the markets have at most eight whole offers between them, the quote misses fewer
+  shares than the largest lot, plus for a budget what all their fees would buy. With more whole
+  offers, there's no such limit.
 - `cost` includes fees. So does `average_price`, which is rounded up, and missing if nothing is
   bought. A budget's quote has `unspent_budget` in place of `unfilled_shares`.
 - A fill's `offer` is that offer's position in its market's snapshot, from 0.
