@@ -1,28 +1,9 @@
 # Notes
 
 ## Open questions
-The spec leaves these open. Each has the answer that the program gives today.
-
 - **Are sales previewed too?** No. The spec speaks of offers, cost and a budget, so every order buys.
-- **Does the limit price include fees?** No. It caps the price of each share, as an exchange's does,
-  so the average price after fees can be above it.
-- **Which split is best?** The one with the most shares, and among those the cheapest. So a last
-  share is bought even if it takes another market's fee, or a high price that no limit rules out.
-  With 99 shares on offer at 10 and a whole 100 at 1,000, an order for 100 is quoted at 100,000.
-- **How long may a large order take, to get the best split?** About 20 ms, and then it gets a good
-  one, with `is_best` false. With many whole offers, that can be much worse. On trial books of
-  twelve offers at 10 to 15, the worst were 2% short of shares, or 9% dearer for each share.
 - **Is `"limit":null` no limit?** Yes. A `null` quantity, budget or limit counts as missing. But
   JavaScript writes NaN as `null`, so an app that misreads a typed limit loses it with no warning.
-- **Which of two snapshots with the same `as_of` is used?** The first, and the second gets
-  `superseded` even if its offers differ. So a feed has to give each change a later time.
-- **May a split pass over a cheaper offer on the same market?** Yes, when that lets it take an offer
-  that must be taken whole. A market that enforces price priority might not trade it that way.
-- **What are "minimum sizes"?** Lot sizes and whole offers. A lot size applies to each offer, so a
-  whole offer of 150 shares on a market with lots of 100 is never taken.
-- **Who supplies the snapshots?** A feed that signs them, on a UDP port of its own.
-- **Who may ask for a preview?** Anyone who can reach the port, as often as they like. So one sender
-  of several thousand large orders a second can leave other apps with no reply.
 
 ## Rules that must always hold
 1. I'm never shown more shares than an offer holds, or more than I asked for.
@@ -38,6 +19,19 @@ The spec leaves these open. Each has the answer that the program gives today.
 9. No reply gives away the feed's key.
 
 ## Other rules
+The owner has decided these:
+- The limit is before fees, so the average price after fees can be above it.
+- The best split has the most shares, and then the least cost. The limit is the investor's guard
+  against a dear last share: with 99 shares on offer at 10 and a whole 100 at 1,000, an order for
+  100 with no limit is quoted at 100,000.
+- A large order takes about 20 ms at most, and gets a good split with `is_best` false. With many
+  whole offers, that can be much worse than the best. Don't raise the work limit.
+- Of two snapshots with the same `as_of`, the first is used, even if their offers differ.
+- A split may pass over a cheaper offer on the same market. Lots apply to each offer, so a whole
+  offer of 150 shares on a market with lots of 100 is never taken.
+- The feed signs its snapshots. Previews have no sign-in or rate limit, since the ports are private.
+
+The spec is silent on these:
 - All markets trade in one currency, and nothing is rounded to cents.
 - A stock that no market has sent isn't an error. Its quote is empty, and every market is stale. To
   say that it has nothing on offer, a market sends a snapshot with no offers.
