@@ -232,6 +232,42 @@ test "an invalid request is refused with its id and the reason" {
   })
 }
 
+// The market of the next few tests, which has shares on both sides of a limit of 11.
+fn publish_two_prices() {
+  terms = `"fee":1,"lot":1,"offers":[{"price":10,"shares":30},{"price":12,"shares":500}]`
+  expect status_of(publish(snapshot("EAST", terms))) == "stored"
+}
+
+test "a null limit is refused, whatever is on offer" {
+  goal = each(`"quantity":50`, `"budget":500`)
+  is_on_offer = each(true, false)
+  with_server(() => {
+    if is_on_offer { publish_two_prices() }
+    reply = json.parse(ask("{goal},\"limit\":null"))
+    expect reply.at("status").text() == "invalid" and reply.at("id").text() == "r1"
+    message = reply.at("message").text()
+    expect message.contains("limit") and message.contains("leave it out for no limit")
+  })
+}
+
+test "a limit may be left out, and a null quantity or budget counts as missing" {
+  (terms, totals, left) = each(
+    (`"quantity":50`, `"shares":50,"cost":541.0000,`, `"unfilled_shares":0,`),
+    (`"quantity":50,"budget":null`, `"shares":50,"cost":541.0000,`, `"unfilled_shares":0,`),
+    (`"quantity":50,"limit":11`, `"shares":30,"cost":301.0000,`, `"unfilled_shares":20,`),
+    (
+      `"quantity":null,"budget":500,"limit":11`,
+      `"shares":30,"cost":301.0000,`,
+      `"unspent_budget":199.0000,`,
+    ),
+  )
+  with_server(() => {
+    publish_two_prices()
+    reply = ask(terms)
+    expect reply.contains(totals) and reply.contains(left)
+  })
+}
+
 test "a short request is told how much padding its reply needs" {
   with_server(() => {
     publish_both()
