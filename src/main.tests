@@ -268,6 +268,37 @@ test "a limit may be left out, and a null quantity or budget counts as missing" 
   })
 }
 
+// Prices in cents on both sides of the offers, and anything else that an app could write.
+type Cents = Int where 900 <= it <= 1300
+type SentLimit = price(Cents) | other(json.Sample)
+
+test "a request with a limit member gets a quote that keeps to that price, or no quote" (
+  sent: SentLimit,
+  is_budget: Bool,
+) {
+  limit = match sent {
+    :price(cents) => "{cents / 100}.{(cents % 100).zero_pad(2)}"
+    :other(sample) => sample.tree().root().json()
+  }
+
+  goal = if is_budget { `"budget":500` } else { `"quantity":50` }
+  with_server(() => {
+    publish_two_prices()
+    reply = ask("{goal},\"limit\":{limit}")
+    if sent is :price(_) { expect status_of(reply) == "ok" }
+    if status_of(reply) != "ok" { return }
+
+    most = limit.trim_chars("\"").to_float()
+    expect most is not none
+    quoted = json.parse(reply)
+    for leg in quoted.at("quote").at("split").items() {
+      for fill in leg.at("fills").items() {
+        expect most is some(price) and fill.at("price").float() <= price
+      }
+    }
+  })
+}
+
 test "a short request is told how much padding its reply needs" {
   with_server(() => {
     publish_both()
