@@ -2,12 +2,10 @@
 
 ## Open questions
 - **Are sales previewed too?** No. The spec speaks of offers, cost and a budget, so every order buys.
-- **Is `"limit":null` no limit?** Yes. A `null` quantity, budget or limit counts as missing. But
-  JavaScript writes NaN as `null`, so an app that misreads a typed limit loses it with no warning.
 
 ## Rules that must always hold
 1. I'm never shown more shares than an offer holds, or more than I asked for.
-2. I'm never shown a share that costs more than my limit price.
+2. If my request has a `limit` member, I get either a quote that keeps to that price or no quote.
 3. I'm only shown trades that a market accepts: whole lots, and all or none of a whole offer.
 4. The cost is exactly my shares at their prices, plus the fee of each market that's used, once. It
    never exceeds my budget, and what's filled and what's left add up to what I asked for.
@@ -32,6 +30,7 @@ The owner has decided these:
 - The feed signs its snapshots. Previews have no sign-in or rate limit, since the ports are private.
 
 The spec is silent on these:
+- A `null` quantity or budget counts as missing. A request with several faults is told of just one.
 - All markets trade in one currency, and nothing is rounded to cents.
 - A stock that no market has sent isn't an error. Its quote is empty, and every market is stale. To
   say that it has nothing on offer, a market sends a snapshot with no offers.

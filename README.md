@@ -60,7 +60,7 @@ a decimal and not as a float. A market's name or a symbol is 1 to 24 of `A-Z 0-9
 | `id` | A string of 1 to 64 bytes, which the reply repeats. |
 | `symbol` | The stock. |
 | `quantity` or `budget` | Up to 100,000,000 shares, or up to 1,000,000,000,000 in cash with fees. |
-| `limit` | Optional. The most to pay for any one share, before fees. |
+| `limit` | The most to pay for any one share, before fees. Leave it out for no limit: `null` is invalid. |
 
 **Pad the request with spaces.** So that a forged request can't flood a stranger, a reply is at most
 three times its request's size. 1,200 bytes is enough for most orders, and 20,000 for any.
@@ -107,7 +107,8 @@ least as new is held), `stale`, `from_the_future` (by over a second), `unknown_m
 ### Proved
 
 Of every quote, whether or not it's the best:
-- It's for the request that was sent: its id, its stock, its quantity or budget, and its limit.
+- It's for the request that was sent: its id, its stock, its quantity or budget, and its limit. A
+  request whose limit is read as `null` gets no quote.
 - It takes no more shares than an offer holds, and none above the limit price. It takes whole lots,
   and all or none of a whole offer.
 - Its cost is exactly its shares at their offers' prices, plus one fee for each market that it buys
@@ -149,6 +150,7 @@ JSON, HMAC, command line and shared state.
 - That a full board finds all of its stale snapshots to drop, without slowing the server down, and
   the defaults of 250,000 and 5s.
 - Recognizing a request by its `type`, the members' names and ranges, and the refusals' messages.
+  That includes reading a `null` limit as different from a missing one.
 - That the board which the feed changes is the one that later previews read.
 - That a reply is sent, and to the right sender, even when apps and the feed race.
 - That no reply on the previews' port depends on the key. The limits in package.stet also keep the

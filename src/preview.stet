@@ -25,7 +25,7 @@ data Request is Json {
   symbol: Name,
   quantity: Shares?,
   budget: Budget?,
-  limit: Price?,
+  limit: Price??,  // none if it's left out, and some(none) if it's null
 }
 
 data Preview is Json { id: RequestId, quote: Quote, is_best: Bool, stale: List<Name> }
@@ -36,18 +36,30 @@ data TooShort is Json { id: RequestId?, pad_to: Size }
 type Reply = ok(Preview) | invalid(Invalid) | busy(Busy) | too_short(TooShort)
 Reply is Json { tag = :member("status") }
 
-// Returns none unless the request has a quantity or a budget, and not both.
-fn Request.order(self) -> Order? {
+fn Request.order(self) -> Order fails Invalid {
+  // JavaScript writes a misread number as null, so the investor may have meant to set a limit.
+  if @limit is some(none) {
+    fail Invalid { id: @id, message: "limit can't be null: leave it out for no limit" }
+  }
+
+  limit = @limit else none
   match (@quantity, @budget) {
-    (some(quantity), none) => Order { goal: :quantity(quantity), limit: @limit }
-    (none, some(budget)) => Order { goal: :budget(budget), limit: @limit }
-    else => none
+    (some(quantity), none) => Order { goal: :quantity(quantity), limit }
+    (none, some(budget)) => Order { goal: :budget(budget), limit }
+    else => fail Invalid { id: @id, message: "give either a quantity or a budget" }
   }
 }
 
-// The order has the request's own quantity or budget, and its limit.
+// The order has the request's own quantity or budget, and its limit. It lacks a limit only if the
+// request has no such member.
 spec fn Request.asks_for(self, order: Order) -> Bool {
-  order.limit == @limit and match order.goal {
+  keeps_limit = if order.limit is some(price) {
+    @limit == some(some(price))
+  } else {
+    @limit is none
+  }
+
+  keeps_limit and match order.goal {
     :quantity(quantity) => @quantity == quantity and @budget is none
     :budget(budget) => @budget == budget and @quantity is none
   }
@@ -77,16 +89,17 @@ fn Request.reply(self) -> Reply {
       }
   }
 
-  // Every request for just a quantity or just a budget gets a quote, unless it's a large one.
+  // Every request for just a quantity or just a budget gets a quote, unless its limit is null or
+  // it's a large one.
   claim match result {
     :ok(_) => true
-    :invalid(_) => (@quantity is none) == (@budget is none)
+    :invalid(invalid) =>
+      invalid.id == @id and (@limit is some(none) or (@quantity is none) == (@budget is none))
     :busy(busy) => busy.id == @id and is_quick returned false
     :too_short(_) => false
   }
 
-  order = @order()
-    else return :invalid(Invalid { id: @id, message: "give either a quantity or a budget" })
+  order = @order() catch invalid { return :invalid(invalid) }
   view = shared_state.read(SharedBoard, board => board.view(@symbol, Clock.now()))
   if is_quick(order, view.fresh) { return :ok(Preview(@id, order, view)) }
 
