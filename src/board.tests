@@ -45,13 +45,42 @@ test "a full board still takes updates, and drops only stale snapshots to make r
   expect board.store(snapshot("EAST", noon + 4s, "B"), noon + 6s) == :superseded
 }
 
-test "a full board makes room within 100 ms of a snapshot's going stale" {
-  var board = Board { ..empty_board(), capacity: 1 }
-  expect board.store(snapshot("EAST", noon - 5s, "A"), noon) == :stored
-  expect board.store(snapshot("EAST", noon, "B"), noon) == :full
-  expect board.store(snapshot("EAST", noon, "B"), noon + 99ms) == :full
-  expect board.store(snapshot("EAST", noon, "B"), noon + 100ms) == :stored
-  expect board.store(snapshot("EAST", noon - 1h, "C"), noon - 1h) == :stored
+// One snapshot is about to go stale, and the others are dated noon.
+fn full_board() -> Board {
+  var board = Board { ..empty_board(), capacity: 3 }
+  expect board.store(snapshot("EAST", noon, "A"), noon) == :stored
+  expect board.store(snapshot("EAST", noon - 5s, "OLD"), noon) == :stored
+  expect board.store(snapshot("EAST", noon, "B"), noon) == :stored
+  board
+}
+
+fn Board.uses(self, symbol: Name, as_of: Moment, now: Moment) -> Bool {
+  @view(symbol, now).fresh == [snapshot("EAST", as_of, symbol)]
+}
+
+test "a full board has room as soon as a snapshot goes stale" {
+  var board = full_board()
+  later = noon + each(1us, 1ms)
+  expect board.store(snapshot("EAST", noon, "NEW"), noon) == :full
+  expect board.store(snapshot("EAST", noon, "NEW"), later) == :stored
+  expect board.store(snapshot("EAST", noon, "NEXT"), later) == :full
+  for symbol in ["A", "B", "NEW"] { expect board.uses(symbol, noon, later) }
+}
+
+test "a snapshot that was replaced in time makes no room" {
+  var board = full_board()
+  expect board.store(snapshot("EAST", noon, "OLD"), noon) == :stored
+  expect board.store(snapshot("EAST", noon, "NEW"), noon) == :full
+  expect board.store(snapshot("EAST", noon, "NEW"), noon + 1ms) == :full
+  expect board.uses("OLD", noon, noon + 1ms)
+}
+
+test "a full board has room as soon as the clock is set back too far for a snapshot" {
+  var board = full_board()
+  earlier = noon - each(1us, 1ms, 1h)
+  expect board.store(snapshot("EAST", noon + 1s, "A"), noon) == :stored
+  expect board.store(snapshot("EAST", noon, "NEW"), noon) == :full
+  expect board.store(snapshot("EAST", earlier, "NEW"), earlier) == :stored
 }
 
 test "a board has room for 250,000 snapshots" {
