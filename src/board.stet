@@ -100,6 +100,13 @@ pub fn Board.store(edit self, take snapshot: Snapshot, now: Moment) -> Outcome {
       and @snapshots.size() >= @capacity
   }
 
+  // A snapshot is never refused for lack of room while a stale one takes some up.
+  claim if result == :full {
+    every key: (Text, Text) {
+      if @snapshots.has(key) { @in_use(key.0, key.1, now) is not none }
+    }
+  }
+
   // A stored snapshot is the one that's then in use, and all other markets and stocks keep theirs.
   claim every symbol: Name {
     every market: Name {

@@ -1,3 +1,4 @@
+import random
 import tasks
 import ./market { Offers }
 import ./samples { offer }
@@ -139,12 +140,16 @@ test "a market is stale unless its snapshot of that stock is recent" {
 type Market = east | west
 type Symbol = acme | bolt
 type Seconds = Int where -2 <= it <= 6
-type Step = send(Market, Symbol, age: Seconds, has_offers: Bool) | move_clock(Seconds)
+type Micros = Int where -2 <= it <= 2
+
+type Step =
+  | send(Market, Symbol, age: Seconds, has_offers: Bool)
+  | move_clock(Seconds)
+  | nudge_clock(Micros)
 
 // The model, which keeps a plain list. It looks for room only when it has none, as the board does,
-// since a stale snapshot comes back into use if the clock is set back. The clock moves by whole
-// seconds, so it looks again whenever the time is different.
-type PlainBoard { held: List<Snapshot> = [], now: Moment = noon, looked_at: Moment? = none }
+// since a stale snapshot comes back into use if the clock is set back.
+type PlainBoard { capacity: Size, held: List<Snapshot> = [], now: Moment = noon }
 
 fn PlainBoard.usable(self) -> List<Snapshot> {
   @held.filter(held => -1s <= @now - held.as_of.moment() <= 5s)
@@ -157,21 +162,18 @@ fn PlainBoard.store(edit self, sent: Snapshot) -> Outcome {
   if rivals.any(held => held.as_of >= sent.as_of) { return :superseded }
 
   @held.retain(held => held.market != sent.market or held.symbol != sent.symbol)
-  if @held.size == 2 and @looked_at != @now {
-    @held = @usable()
-    @looked_at = @now
-  }
-
-  if @held.size == 2 { return :full }
+  if @held.size == @capacity { @held = @usable() }
+  if @held.size == @capacity { return :full }
   @held.push(sent)
   :stored
 }
 
 test "a board agrees with a plain list of snapshots" (steps: List<Step>) {
-  var board = Board { ..empty_board(), capacity: 2 }, model = PlainBoard {}
+  var board = Board { ..empty_board(), capacity: 2 }, model = PlainBoard { capacity: 2 }
   for at, step in steps {
     match step {
       :move_clock(seconds) => model.now += Duration.from_seconds(seconds)
+      :nudge_clock(micros) => model.now += 1us * micros
       :send(market, symbol, age, has_offers) => {
         as_of = model.now - Duration.from_seconds(age)
         offers: Offers = if has_offers { [offer(at + 1, 10)] } else { [] }
@@ -188,5 +190,19 @@ test "a board agrees with a plain list of snapshots" (steps: List<Step>) {
       usable = model.usable().filter(held => held.symbol == symbol)
       expect board.view(symbol, model.now).fresh == usable.sorted_by(held => held.market[..])
     }
+  }
+}
+
+// The board stays nearly full, its snapshots often tie, and they go stale at both ends.
+test "a crowded board agrees with a plain list as its clock creeps and jumps" (seed: u64) {
+  var rng = random.new(seed)
+  var board = Board { ..empty_board(), capacity: 20 }, model = PlainBoard { capacity: 20 }
+  for _ in 0..300 {
+    tick = if rng.below(30) == 0 { 1s } else { 1ms }
+    model.now += tick * (rng.below(7) - 3)
+    age = [-1s, 0s, 5s][rng.below(3)] + 1ms * (rng.below(11) - 5)
+    sent = snapshot(["EAST", "WEST"][rng.below(2)], model.now - age, "S{rng.below(20)}")
+    expect board.store(sent, model.now) == model.store(sent)
+    expect board.snapshots.size() == model.held.size
   }
 }
