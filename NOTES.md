@@ -15,6 +15,7 @@
    never replaces a newer one.
 8. My quote is for the order that I sent, from each market's latest stored snapshot of that stock.
 9. No reply gives away the feed's key.
+10. My snapshot is never refused as `full` while a stale one takes up room.
 
 ## Other rules
 The owner has decided these:
@@ -38,4 +39,8 @@ The spec is silent on these:
 - An invalid snapshot leaves the market's last one in use until that goes stale.
 - If the server's clock is set back, a snapshot that's now over a second ahead counts as stale, and
   any fresh one replaces it.
+- When a full board needs room, it drops all of its stale snapshots. They don't come back into use
+  if the clock then changes.
+- A full board keeps up with 10,000 snapshots a second, whether they're refused or its rows go stale
+  one by one. Memory doesn't grow with the number of updates.
 - Among equally good splits, the same snapshots and the same order of `--market` give the same one.

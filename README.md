@@ -99,8 +99,7 @@ a wrong signature gets no reply. A snapshot replaces all of its market's offers 
 
 The receipt repeats `market`, `symbol` and `as_of`. Its `status` is `stored`, `superseded` (one at
 least as new is held), `stale`, `from_the_future` (by over a second), `unknown_market` or `full`
-(250,000 snapshots are held, which take up to 400 MB, and none has been stale for over 100 ms). An
-`invalid` one has just a `message`.
+(250,000 fresh snapshots are held, which take up to 430 MB). An `invalid` one has just a `message`.
 
 ## What's proved, and what's tested
 
@@ -126,6 +125,10 @@ Of the feed:
   changes nothing. A receipt is made from the snapshot and its outcome, and not from the key.
 - A valid, signed snapshot is stored just as it was sent, unless its market is unknown, it's too old
   or too far ahead, one at least as new is in use, or the board is full. The receipt says which.
+- When a snapshot gets `full`, the board is at its capacity and every snapshot on it is fresh at that
+  moment, even if the clock was set back. To skip most rows, the board keeps the span of times in
+  each shard. Working that span out again is **checked on every call**, and if it missed a row, the
+  snapshot would get no receipt.
 - A stored snapshot is the one that's then in use, even if it has no offers. Every other market and
   stock keeps the one that it had in use, and a late or repeated snapshot never replaces that.
 
@@ -147,8 +150,8 @@ JSON, HMAC, command line and shared state.
 - How good a split is when `is_best` is false, or that it buys anything at all. Generated orders
   never do worse than taking the cheapest offers first, and with up to eight whole offers they miss
   no more than is said above. Examples cover the other improvements.
-- That a full board finds all of its stale snapshots to drop, without slowing the server down, and
-  the defaults of 250,000 and 5s.
+- That a full board refuses snapshots and drops stale ones without slowing the server down, that
+  updates don't make its memory grow (test/full_board.py), and the defaults of 250,000 and 5s.
 - Recognizing a request by its `type`, the members' names and ranges, and the refusals' messages.
   That includes reading a `null` limit as different from a missing one.
 - That the board which the feed changes is the one that later previews read.

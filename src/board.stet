@@ -1,17 +1,14 @@
 // The latest snapshot from each market for each stock. It's the server's only state.
 import json { Json }
-import shared_state { SharedState, Table, Visitor }
+import shared_state { SharedState, Visitor }
 import time { Timestamp }
 import ./market { Name, Snapshot, max_markets }
 import ./quote { are_different }
+import ./snapshots { Snapshots, Span }
 
 // How far a market's clock may be ahead of ours. With no limit, a snapshot that was dated next year
 // would stay fresh, and shut out every real one, until then.
 const max_clock_skew = 1s
-
-// Looking through a full board for stale snapshots takes as long as storing dozens, so it's done no
-// more often than this.
-const cleanup_interval = 100ms
 
 pub shared port SharedBoard = SharedState<Board>
 
@@ -26,8 +23,7 @@ pub type Board {
   markets: Markets,
   max_age: MaxAge,
   capacity: Size = 250_000,
-  snapshots: Table<(Text, Text), Snapshot> = Table(),  // by symbol and market
-  cleaned_at: Moment = Moment.epoch(),                 // when stale snapshots were last looked for
+  snapshots: Snapshots = Snapshots(),
 }
   claim every key: (Text, Text) {
     if @snapshots.get(key) is some(held) { held.symbol == key.0 and held.market == key.1 }
@@ -65,28 +61,6 @@ spec fn Board.outcome_of(self, snapshot: Snapshot, now: Moment) -> Outcome {
   if held.as_of >= snapshot.as_of { :superseded } else { :stored }
 }
 
-spec fn Board.has_settings_of(self, was: Board) -> Bool {
-  identical(self, Board { ..was, snapshots: @snapshots, cleaned_at: @cleaned_at })
-}
-
-// The board is as it was, except that it may have lost snapshots that weren't in use.
-spec fn Board.keeps_all_in_use(self, was: Board, now: Moment) -> Bool {
-  @has_settings_of(was) and every key: (Text, Text) {
-    @snapshots.get(key) == was.snapshots.get(key)
-      or (not @snapshots.has(key) and was.in_use(key.0, key.1, now) is none)
-  }
-}
-
-fn Board.drop_stale(edit self, now: Moment) {
-  claim @keeps_all_in_use(old self, now)
-
-  @cleaned_at = now
-  for key in @snapshots.keys_where((_, held) => not is_fresh(held.as_of, now, @max_age)) {
-    // A proof knows nothing of what `keys_where` returns, so each row is looked at again.
-    if not is_fresh(@snapshots.at(key).as_of, now, @max_age) { @snapshots.remove(key) }
-  }
-}
-
 // Keeps a snapshot in place of its market's last one for that stock.
 pub fn Board.store(edit self, take snapshot: Snapshot, now: Moment) -> Outcome {
   spec sent = old snapshot
@@ -97,7 +71,7 @@ pub fn Board.store(edit self, take snapshot: Snapshot, now: Moment) -> Outcome {
   claim if result == :full {
     was.outcome_of(sent, now) == :stored
       and not was.snapshots.has((sent.symbol, sent.market))
-      and @snapshots.size() >= @capacity
+      and @snapshots.size >= @capacity
   }
 
   // A snapshot is never refused for lack of room while a stale one takes some up.
@@ -116,7 +90,7 @@ pub fn Board.store(edit self, take snapshot: Snapshot, now: Moment) -> Outcome {
     }
   }
 
-  claim @has_settings_of(was)
+  claim identical(self, Board { ..was, snapshots: @snapshots })
 
   // A snapshot that's in use is only ever replaced by a newer one.
   claim if (old self).snapshots.get((old snapshot.symbol, old snapshot.market)) is some(held) {
@@ -134,10 +108,9 @@ pub fn Board.store(edit self, take snapshot: Snapshot, now: Moment) -> Outcome {
   if @snapshots.get(key) is some(held) {
     // If our clock was set back, the held one can be too far ahead to use, and has to give way.
     if held.as_of >= snapshot.as_of and is_fresh(held.as_of, now, @max_age) { return :superseded }
-  } else if @snapshots.size() >= @capacity {
-    // The clock may have been set back since the last time.
-    if (now - @cleaned_at).abs() >= cleanup_interval { @drop_stale(now) }
-    if @snapshots.size() >= @capacity { return :full }
+  } else if @snapshots.size >= @capacity {
+    @snapshots.keep_within(Span { first: now - @max_age, last: now + max_clock_skew })
+    if @snapshots.size >= @capacity { return :full }
   }
 
   @snapshots.put(key, snapshot)

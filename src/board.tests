@@ -126,6 +126,27 @@ test "no traffic makes the board's work grow with its size" {
   })
 }
 
+// The server makes each change on a draft, which would copy any table that the board didn't list.
+test "a shared board of any size gives each stale snapshot's room to one new stock, quickly" {
+  capacity = each(1000, 250_000)
+  var full = Board { ..empty_board(), capacity }
+  for n in 0..capacity {
+    expect full.store(snapshot("EAST", noon - 5s + 10us * n, "S{n}"), noon) == :stored
+  }
+
+  with SharedBoard = shared_state.new(full, Board.visit_tables) {
+    tasks.isolated(limits: tasks.Limits { cpu: :total(100ms) }, () => {
+      for n in 0..1000 {
+        now = noon + 10us * n + 1us
+        for (symbol, outcome) in [("NEW{n}", Outcome.stored), ("NEXT", :full)] {
+          sent = snapshot("EAST", now, symbol)
+          expect shared_state.change(SharedBoard, (board, _) => board.store(sent, now)) == outcome
+        }
+      }
+    })
+  }
+}
+
 test "a market is stale unless its snapshot of that stock is recent" {
   var board = empty_board()
   expect board.store(snapshot("EAST", noon), noon) == :stored
@@ -203,6 +224,6 @@ test "a crowded board agrees with a plain list as its clock creeps and jumps" (s
     age = [-1s, 0s, 5s][rng.below(3)] + 1ms * (rng.below(11) - 5)
     sent = snapshot(["EAST", "WEST"][rng.below(2)], model.now - age, "S{rng.below(20)}")
     expect board.store(sent, model.now) == model.store(sent)
-    expect board.snapshots.size() == model.held.size
+    expect board.snapshots.size == model.held.size
   }
 }
