@@ -2,6 +2,8 @@
 
 ## Open questions
 - **Are sales previewed too?** No. The spec speaks of offers, cost and a budget, so every order buys.
+- **Is up to 30 ms close enough to "about 20 ms" for a large order?** It's taken to be. Some orders
+  on full books of nearly all whole offers take that long, and less work would change their quotes.
 
 ## Rules that must always hold
 1. I'm never shown more shares than an offer holds, or more than I asked for.

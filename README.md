@@ -125,10 +125,10 @@ Of the feed:
   changes nothing. A receipt is made from the snapshot and its outcome, and not from the key.
 - A valid, signed snapshot is stored just as it was sent, unless its market is unknown, it's too old
   or too far ahead, one at least as new is in use, or the board is full. The receipt says which.
-- When a snapshot gets `full`, the board is at its capacity and every snapshot on it is fresh at that
-  moment, even if the clock was set back. To skip most rows, the board keeps the span of times in
-  each shard. Working that span out again is **checked on every call**, and if it missed a row, the
-  snapshot would get no receipt.
+- When a snapshot gets `full`, the board is at its capacity and every snapshot on it is fresh at
+  that moment, even if the clock was set back. To skip most rows, the board keeps the span of times
+  in each shard. Working that span out again is **checked on every call**, and if it missed a row,
+  the snapshot would get no receipt.
 - A stored snapshot is the one that's then in use, even if it has no offers. Every other market and
   stock keeps the one that it had in use, and a late or repeated snapshot never replaces that.
 
@@ -158,8 +158,10 @@ JSON, HMAC, command line and shared state.
 - That a reply is sent, and to the right sender, even when apps and the feed race.
 - That no reply on the previews' port depends on the key. The limits in package.stet also keep the
   key's text from that code.
-- The largest books and orders, the padding that they need, junk, and a flood (test/largest.py). The
-  largest orders were measured at under 20 ms each, which no test enforces.
+- The largest books and orders, the padding that they need, junk, and a flood (test/largest.py).
+- The work that a large order takes, on chosen books of several kinds. It's counted in steps, so the
+  machine's speed doesn't matter. Most large orders take under 20 ms. The hardest that were found,
+  on full books of nearly all whole offers, were measured at 18 to 30 ms.
 
 The search is also compared with a list of every split, on generated orders with small and large
 lots, and the board with a plain list of snapshots.

@@ -1,4 +1,5 @@
 import random
+import tasks
 import ./market { Money, Offer, Price }
 import ./samples { budget, offer, offering, quantity, whole }
 
@@ -288,4 +289,70 @@ test "an order of 2,000 shares is searched exactly on the hardest full books" {
 test "only an order with a small table counts as quick" {
   markets = [offering([offer(9_000_000, 2)])]
   expect is_quick(quantity(1000), markets) and not is_quick(quantity(20_000), markets)
+}
+
+// A test measures CPU time by counting steps, so these limits mean the same on every machine. Ten
+// million steps take a built server about 1.5 ms. `stet eval --cost` prints how many a call takes.
+fn search_within(million_steps: Int, order: Order, markets: [Snapshot]) -> (Int, Bool) {
+  tasks.isolated(limits: tasks.Limits { cpu: :total(1ms * million_steps) }, () => {
+    found = search(order, markets)
+    (found.basket.shares, found.is_best)
+  })
+}
+
+// Every market is full, no two markets' offers match, and the cheapest `wholes` on each are whole.
+fn full_books(smallest: Int, wholes: Int) -> List<Snapshot> {
+  List.filled_by(16, market => {
+    offers = List.filled_by(64, at => Offer {
+      price: Money.units(100_000 + 100 * at),
+      shares: smallest + 64 * market + at,
+      whole: at < wholes,
+    })
+
+    offering(offers, fee: 1)
+  })
+}
+
+// Nearly all of this order's work is in the sweeps, and it takes 51 million steps.
+test "a large order among 1,024 whole offers is quoted within its limit on work" {
+  markets = full_books(smallest: 10_001, wholes: 64)
+  expect search_within(60, quantity(5_000_000), markets) == (4_999_999, false)
+}
+
+// Nearly all of this work is in tables. The sizes are close enough that one of them comes near the
+// most that the search allows for an exact table, and another for refining a sweep.
+test "no size of order makes the search's tables larger than their limit" {
+  markets = [offering([offer(100_000_000, 2)])]
+  var shares = 300_000
+  while shares < 1_200_000 {
+    expect search_within(95, quantity(shares), markets).0 == shares
+    shares += shares / 5
+  }
+}
+
+// The combined sweep wins here, so it's refined too, in a third table. That takes 74 million steps.
+test "a large order that needs several whole offers together is within its limit on work" {
+  blocks = [whole(4_000_001, 10), whole(3_000_000, 10.01), whole(3_000_000, 10.02)]
+  markets = [offering(blocks + [whole(3_000_000, 10.03), offer(500_000, 11)])]
+  expect search_within(85, quantity(9_500_000), markets) == (9_500_000, false)
+}
+
+// Each limit is 10 to 20% above the most that its kind of book takes.
+test "no kind of full book takes a large order past its limit on work" {
+  (wholes, million_steps) = each((0, 120), (1, 135), (60, 200), (64, 180))
+  markets = full_books(smallest: each(1, 10_001), wholes)
+  shares = each(20_000, 500_000, 100_000_000)
+  for order in [quantity(shares), budget(Money(10 * shares))] {
+    expect search_within(million_steps, order, markets).0 > 0
+  }
+}
+
+// The server answers these on the thread that also takes the feed's snapshots.
+test "an order that counts as quick takes a small part of that work" {
+  markets = each([offering([offer(100_000_000, 2)])], full_books(smallest: 1, wholes: 1))
+  var shares = 100
+  while is_quick(quantity(shares), markets) {
+    expect search_within(4, quantity(shares), markets) == (shares, true)
+    shares += shares / 5
+  }
 }
