@@ -1,39 +1,55 @@
 # Notes
 
 ## Open questions
-- **Are sales previewed too?** No. The spec speaks of offers, cost and a budget, so every order buys.
-- **Is up to 30 ms close enough to "about 20 ms" for a large order?** It's taken to be. Some orders
-  on full books of nearly all whole offers take that long, and less work would change their quotes.
+- **What exactly is "taking the highest bids first"?** It's taken to go down the bids by price, with
+  ties in the order of `--market` and then of the snapshot, selling all that fits to each. It stops
+  at the first lot or whole bid that reaches the target. A market that doesn't bring in more than its
+  fee counts for nothing and is left out, and its shares stay unsold.
 
 ## Rules that must always hold
 1. I'm never shown more shares than an offer holds, or more than I asked for.
 2. If my request has a `limit` member, I get either a quote that keeps to that price or no quote.
-3. I'm only shown trades that a market accepts: whole lots, and all or none of a whole offer.
-4. The cost is exactly my shares at their prices, plus the fee of each market that's used, once. It
-   never exceeds my budget, and what's filled and what's left add up to what I asked for.
+3. I'm only shown trades that a market accepts: whole lots, and all or none of a whole offer or bid.
+4. A purchase's cost is exactly my shares at their prices, plus the fee of each market that's used,
+   once. It never exceeds my budget, and what's filled and what's left add up to what I asked for.
 5. No stale market is used, and every market that's left out for that is named.
-6. When the reply says that its split is the best, no other gets me more shares, or as many for less.
-7. Only the feed can change the offers. A preview changes nothing, and a late or repeated snapshot
-   never replaces a newer one.
+6. When my purchase is called the best, no other split gets me more shares, or as many for less.
+7. Only the feed can change the offers and bids. A preview changes nothing, and a late or repeated
+   snapshot never replaces a newer one.
 8. My quote is for the order that I sent, from each market's latest stored snapshot of that stock.
 9. No reply gives away the feed's key.
 10. My snapshot is never refused as `full` while a stale one takes up room.
+11. I'm never shown a sale of more shares than my quantity or a bid holds, below my limit, or on a
+    stale market.
+12. My proceeds are exact, and every market in my sale brings in more than its fee, even when
+    `is_best` is false.
+13. When my sale is called best, no other split is better.
 
 ## Other rules
 The owner has decided these:
-- The limit is before fees, so the average price after fees can be above it.
-- The best split has the most shares, and then the least cost. The limit is the investor's guard
+- The limit is before fees, so the average price after fees can be above a buyer's limit, or below
+  a seller's.
+- The best purchase has the most shares, and then the least cost. The limit is the investor's guard
   against a dear last share: with 99 shares on offer at 10 and a whole 100 at 1,000, an order for
   100 with no limit is quoted at 100,000.
-- A large order takes about 20 ms at most, and gets a good split with `is_best` false. With many
-  whole offers, that can be much worse than the best. Don't raise the work limit.
-- Of two snapshots with the same `as_of`, the first is used, even if their offers differ.
+- The best sale has the most proceeds, and then the fewest shares. If its target can be reached, it
+  has the fewest shares that reach it, and then the most proceeds.
+- A large order takes about 20 ms, or up to 30 ms for the hardest, and gets a good split with
+  `is_best` false. With many whole offers or bids, that can be much worse than the best. Sales and
+  purchases have the same limit on work. Don't raise it.
+- A large sale is never worse than taking the highest bids first.
+- A snapshot replaces both sides at once, and takes one place on the board. If it has no `bids`, its
+  market is stale for sales alone. Bids are never compared with offers.
+- A `null` for `bids`, `side`, `target` or `limit` is invalid.
+- Of two snapshots with the same `as_of`, the first is used, even if their offers or bids differ.
 - A split may pass over a cheaper offer on the same market. Lots apply to each offer, so a whole
   offer of 150 shares on a market with lots of 100 is never taken.
 - The feed signs its snapshots. Previews have no sign-in or rate limit, since the ports are private.
 
 The spec is silent on these:
-- A `null` quantity or budget counts as missing. A request with several faults is told of just one.
+- A `null` quantity or budget counts as missing, in a sale too. A request with several faults is
+  told of just one.
+- A fresh snapshot without `bids` isn't stale to the board, so it keeps its room on a full one.
 - All markets trade in one currency, and nothing is rounded to cents.
 - A stock that no market has sent isn't an error. Its quote is empty, and every market is stale. To
   say that it has nothing on offer, a market sends a snapshot with no offers.
