@@ -1,14 +1,14 @@
 // The shares that an order would take. A basket can only be filled by `buy_up_to`, which keeps
 // every rule of the order and the markets. So a search may choose badly, but never illegally.
 import json { Json }
-import ./market { Money, Offer, Snapshot }
+import ./market { Money, Offer, Book }
 import ./order { Order }
 
 // The shares that are taken from one offer, which is given by its position in the snapshot.
 pub data Fill is Json { offer: Size, price: Money, shares: Size }
 
 // Whether the investor and the market would both make this trade.
-pub spec fn is_allowed(fill: Fill, market: Snapshot, order: Order) -> Bool {
+pub spec fn is_allowed(fill: Fill, market: Book, order: Order) -> Bool {
   offer = market.offers.get(fill.offer) else return false
   fill.price == offer.price
     and fill.shares <= offer.shares
@@ -28,7 +28,7 @@ pub type Portion {
   claim @shares == @fills.sum(fill => fill.shares)
   claim @subtotal.units == @fills.sum(fill => fill.price.units * fill.shares)
 
-fn Portion.new(market: Snapshot) -> Portion {
+fn Portion.new(market: Book) -> Portion {
   offers = market.offers
   Portion {
     fills: List.filled_by(offers.size, at => Fill {
@@ -46,7 +46,7 @@ fn Portion.add(edit self, offer: Size, shares: Size, fee: Money) {
   @fee = fee
 }
 
-pub spec fn is_allowed_portion(portion: Portion, market: Snapshot, order: Order) -> Bool {
+pub spec fn is_allowed_portion(portion: Portion, market: Book, order: Order) -> Bool {
   portion.fills.size == market.offers.size
     and portion.fee == (if portion.shares > 0 { market.fee } else { 0 })
     and every fill in portion.fills { is_allowed(fill, market, order) }
@@ -54,7 +54,7 @@ pub spec fn is_allowed_portion(portion: Portion, market: Snapshot, order: Order)
 
 pub type Basket {
   pub readonly order: Order,
-  pub readonly markets: [Snapshot],
+  pub readonly markets: [Book],
   pub readonly portions: List<Portion>,  // one for each market
   pub readonly shares: Size = 0,
   pub readonly cost: Money = 0,  // with fees
@@ -68,13 +68,13 @@ pub type Basket {
     :budget(budget) => @cost <= budget
   }
 
-pub fn Basket.new(order: Order, markets: [Snapshot]) -> Basket {
+pub fn Basket.new(order: Order, markets: [Book]) -> Basket {
   claim result.is_for(order, markets) and result.is_empty()
 
   Basket { order, markets, portions: markets.map(market => Portion(market)) }
 }
 
-pub spec fn Basket.is_for(self, order: Order, markets: [Snapshot]) -> Bool {
+pub spec fn Basket.is_for(self, order: Order, markets: [Book]) -> Bool {
   @order == order and @markets == markets
 }
 

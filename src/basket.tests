@@ -2,7 +2,7 @@ import ./market { max_shares }
 import ./samples { budget, offer, offering, quantity, whole }
 
 // Buys all that it can of each offer in turn, and returns the shares and their cost.
-fn buy_all(order: Order, market: Snapshot) -> (Int, Money) {
+fn buy_all(order: Order, market: Book) -> (Int, Money) {
   markets = [market]
   var basket = Basket(order, markets)
   for offer in 0..market.offers.size { basket.buy_up_to(Place { market: 0, offer }, max_shares) }

@@ -2,7 +2,7 @@
 import json { Json }
 import shared_state { SharedState, Visitor }
 import time { Timestamp }
-import ./market { Name, Snapshot, max_markets }
+import ./market { Book, Name, Side, Snapshot, max_markets }
 import ./quote { are_different }
 import ./snapshots { Snapshots, Span }
 
@@ -50,6 +50,11 @@ pub Outcome is Json
 spec fn Board.in_use(self, symbol: Str, market: Str, now: Moment) -> Snapshot? {
   held = try @snapshots.get((symbol, market))
   if now - @max_age <= held.as_of.moment() <= now + 1s { held } else { none }
+}
+
+spec fn Board.book_in_use(self, symbol: Str, market: Str, side: Side, now: Moment) -> Book? {
+  held = try @in_use(symbol, market, now)
+  held.book(side)
 }
 
 // What becomes of a snapshot, if there's room for it.
@@ -117,32 +122,34 @@ pub fn Board.store(edit self, take snapshot: Snapshot, now: Moment) -> Outcome {
   :stored
 }
 
-// The markets as they stand for one stock at one moment.
-pub type View { pub readonly fresh: List<Snapshot>, pub readonly stale: List<Name> }
+// The markets as they stand for one side of one stock at one moment.
+pub type View { pub readonly fresh: List<Book>, pub readonly stale: List<Name> }
   claim are_different(@fresh)
 
 // A market that has sent nothing for the stock counts as stale. So after a restart, one whose feed
-// is down is still named.
-pub fn Board.view(self, symbol: Name, now: Moment) -> View {
-  claim every snapshot in result.fresh {
-    snapshot.symbol == symbol and now - @max_age <= snapshot.as_of.moment() <= now + 1s
+// is down is still named. For a sale, so does one whose snapshot says nothing about buyers.
+pub fn Board.view(self, symbol: Name, side: Side, now: Moment) -> View {
+  claim every book in result.fresh {
+    book.symbol == symbol and now - @max_age <= book.as_of.moment() <= now + 1s
   }
 
-  claim result.fresh == @markets.filter_map(name => @in_use(symbol, name, now))
-  claim result.stale == @markets.filter(name => @in_use(symbol, name, now) is none)
-  claim result.fresh.map(snapshot => snapshot.market)
-    == @markets.filter(name => @in_use(symbol, name, now) is not none)
+  claim result.fresh == @markets.filter_map(name => @book_in_use(symbol, name, side, now))
+  claim result.stale == @markets.filter(name => @book_in_use(symbol, name, side, now) is none)
+  claim result.fresh.map(book => book.market)
+    == @markets.filter(name => @book_in_use(symbol, name, side, now) is not none)
 
-  var fresh = List<Snapshot>(), stale = List<Name>()
+  var fresh = List<Book>(), stale = List<Name>()
   for at, name in @markets {
-    invariant every snapshot in fresh {
-      any done in 0..at { snapshot.market == @markets[done] }
+    invariant every book in fresh {
+      any done in 0..at { book.market == @markets[done] }
     }
 
     invariant are_different(fresh)
 
-    if @snapshots.get((symbol, name)) is some(held) and is_fresh(held.as_of, now, @max_age) {
-      fresh.push(held)
+    if @snapshots.get((symbol, name)) is some(held)
+        and is_fresh(held.as_of, now, @max_age)
+        and held.book(side) is some(book) {
+      fresh.push(book)
     } else {
       stale.push(name)
     }

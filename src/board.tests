@@ -11,6 +11,10 @@ fn snapshot(market: Name, as_of: Moment, symbol: Name = "ACME") -> Snapshot {
   Snapshot { market, symbol, as_of: Timestamp.of(as_of), fee: 0, lot: 1, offers: [] }
 }
 
+fn book(market: Name, as_of: Moment, symbol: Name = "ACME") -> Book {
+  Book { market, symbol, as_of: Timestamp.of(as_of), fee: 0, lot: 1, offers: [] }
+}
+
 test "only a newer snapshot replaces a market's last one" {
   var board = empty_board()
   expect board.store(snapshot("EAST", noon - 2s), noon) == :stored
@@ -56,7 +60,7 @@ fn full_board() -> Board {
 }
 
 fn Board.uses(self, symbol: Name, as_of: Moment, now: Moment) -> Bool {
-  @view(symbol, now).fresh == [snapshot("EAST", as_of, symbol)]
+  @view(symbol, :buy, now).fresh == [book("EAST", as_of, symbol)]
 }
 
 test "a full board has room as soon as a snapshot goes stale" {
@@ -121,7 +125,7 @@ test "no traffic makes the board's work grow with its size" {
       now = noon + clock_step * n
       symbol: Name = "S{n % stocks}"
       _ = board.store(snapshot("EAST", now - age, symbol), now)
-      expect board.view(symbol, now).stale.has("WEST")
+      expect board.view(symbol, :buy, now).stale.has("WEST")
     }
   })
 }
@@ -150,11 +154,27 @@ test "a shared board of any size gives each stale snapshot's room to one new sto
 test "a market is stale unless its snapshot of that stock is recent" {
   var board = empty_board()
   expect board.store(snapshot("EAST", noon), noon) == :stored
-  expect board.view("ACME", noon + 5s).fresh == [snapshot("EAST", noon)]
-  expect board.view("ACME", noon + 5s).stale == ["WEST"]
-  expect board.view("ACME", noon + 5s + 1us).stale == ["EAST", "WEST"]
-  expect board.view("ACME", noon - 1h).stale == ["EAST", "WEST"]
-  expect board.view("BOLT", noon).stale == ["EAST", "WEST"]
+  expect board.view("ACME", :buy, noon + 5s).fresh == [book("EAST", noon)]
+  expect board.view("ACME", :buy, noon + 5s).stale == ["WEST"]
+  expect board.view("ACME", :buy, noon + 5s + 1us).stale == ["EAST", "WEST"]
+  expect board.view("ACME", :buy, noon - 1h).stale == ["EAST", "WEST"]
+  expect board.view("BOLT", :buy, noon).stale == ["EAST", "WEST"]
+}
+
+test "a snapshot replaces both sides, and without bids it's stale just for a sale" {
+  var board = Board { ..empty_board(), capacity: 1 }
+  both = Snapshot { ..snapshot("EAST", noon - 2s), offers: [offer(1, 9)], bids: [offer(2, 10)] }
+  expect board.store(both, noon) == :stored
+  expect board.view("ACME", :buy, noon).fresh[0].offers == [offer(1, 9)]
+  expect board.view("ACME", :sell, noon).fresh[0].offers == [offer(2, 10)]
+
+  expect board.store(snapshot("EAST", noon - 1s), noon) == :stored
+  expect board.view("ACME", :buy, noon).stale == ["WEST"]
+  expect board.view("ACME", :sell, noon).stale == ["EAST", "WEST"]
+
+  expect board.store(Snapshot { ..snapshot("EAST", noon), bids: [] }, noon) == :stored
+  expect board.view("ACME", :sell, noon).fresh == [book("EAST", noon)]
+  expect board.view("ACME", :sell, noon + 5s + 1us).stale == ["EAST", "WEST"]
 }
 
 // Few enough of each that steps often meet, and that a board with room for two fills up.
@@ -164,7 +184,7 @@ type Seconds = Int where -2 <= it <= 6
 type Micros = Int where -2 <= it <= 2
 
 type Step =
-  | send(Market, Symbol, age: Seconds, has_offers: Bool)
+  | send(Market, Symbol, age: Seconds, has_offers: Bool, has_bids: Bool)
   | move_clock(Seconds)
   | nudge_clock(Micros)
 
@@ -195,12 +215,13 @@ test "a board agrees with a plain list of snapshots" (steps: List<Step>) {
     match step {
       :move_clock(seconds) => model.now += Duration.from_seconds(seconds)
       :nudge_clock(micros) => model.now += 1us * micros
-      :send(market, symbol, age, has_offers) => {
+      :send(market, symbol, age, has_offers, has_bids) => {
         as_of = model.now - Duration.from_seconds(age)
         offers: Offers = if has_offers { [offer(at + 1, 10)] } else { [] }
         sent = Snapshot {
           ..snapshot(market.name.upper_ascii(), as_of, symbol.name.upper_ascii()),
           offers,
+          bids: if has_bids { [offer(at + 1, 9)] } else { none },
         }
 
         expect board.store(sent, model.now) == model.store(sent)
@@ -209,7 +230,10 @@ test "a board agrees with a plain list of snapshots" (steps: List<Step>) {
 
     for symbol in ["ACME", "BOLT"] {
       usable = model.usable().filter(held => held.symbol == symbol)
-      expect board.view(symbol, model.now).fresh == usable.sorted_by(held => held.market[..])
+      for side in Side.all {
+        books = usable.filter_map(held => held.book(side)).sorted_by(shown => shown.market[..])
+        expect board.view(symbol, side, model.now).fresh == books
+      }
     }
   }
 }

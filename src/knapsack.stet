@@ -90,7 +90,7 @@ pub fn Knapsack.new(basket: Basket, reach: Size) -> Knapsack {
 
   places = open_offers(basket)
   var groups = List<Group>(), stride = 0
-  for market, snapshot in basket.markets {
+  for market, book in basket.markets {
     invariant fit_stride(groups, [], stride) and (stride > 0 or (stride == 0 and groups.is_empty()))
     invariant matches_all(groups, basket, reach, market)
 
@@ -100,7 +100,7 @@ pub fn Knapsack.new(basket: Basket, reach: Size) -> Knapsack {
     for at, place in here {
       invariant fit_stride(groups, pieces, stride)
         and (stride > 0 or (stride == 0 and groups.is_empty()))
-      invariant follows_all(pieces, basket, reach, here[..at], divisible, snapshot.lot)
+      invariant follows_all(pieces, basket, reach, here[..at], divisible, book.lot)
 
       offer = basket.offer(place)
       shares = basket.room_for(place, if offer.whole { reach } else { reach - divisible })
@@ -109,7 +109,7 @@ pub fn Knapsack.new(basket: Basket, reach: Size) -> Knapsack {
         continue
       }
 
-      step = if offer.whole { shares } else { snapshot.lot }
+      step = if offer.whole { shares } else { book.lot }
       added = cut(place, shares, step, offer.price.units)
       proof offer_is_cut(pieces, added, basket, places, market, at, reach, divisible, shares)
       proof stride_is_narrowed(groups, pieces, stride, added, step, stride.gcd(step))

@@ -69,6 +69,11 @@ test "an invalid snapshot is refused, with the place of its fault" {
     (`"fee":0,"lot":1,"offers":[{"price":1.00001,"shares":1}]`, "offers[0].price"),
     (`"fee":0,"lot":1,"offers":[{"price":1,"shares":-5}]`, "offers[0].shares"),
     (`"fee":0,"lot":1,"offers":[{"price":1,"shares":5,"hole":true}]`, "hole"),
+    (`"fee":0,"lot":1,"bids":[]`, "offers"),
+    (`"fee":0,"lot":1,"offers":[],"bids":null`, "bids"),
+    (`"fee":0,"lot":1,"offers":[],"bids":[{"price":0,"shares":1}]`, "bids[0].price"),
+    (`"fee":0,"lot":1,"offers":[],"bids":[{"price":1,"shares":0}]`, "bids[0].shares"),
+    (`"fee":0,"lot":1,"offers":[],"bids":[{"price":1,"shares":5,"hole":true}]`, "hole"),
   )
   with_server(() => {
     reply = publish(snapshot("EAST", terms))
@@ -116,6 +121,15 @@ test "a quantity is split across markets, and a preview uses nothing up" {
     expect reply.contains(`"cost":2022.5000,"fills":[{"offer":0,"price":10.1000,"shares":200}]`)
     expect reply.ends_with(`"is_best":true,"stale":[]}`)
     expect ask(`"quantity":250`) == reply
+  })
+}
+
+test "a purchase never uses bids, even ones that cross the offers" {
+  with_server(() => {
+    bids = `"bids":[{"price":9,"shares":30},{"price":11,"shares":30}]`
+    terms = `"fee":1,"lot":1,"offers":[{"price":10,"shares":30}],` + bids
+    expect status_of(publish(snapshot("EAST", terms))) == "stored"
+    expect ask(`"quantity":50`).contains(`"shares":30,"cost":301.0000,`)
   })
 }
 

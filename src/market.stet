@@ -20,6 +20,7 @@ pub type Name = Text
   where 1 <= it.size <= 24 and it.bytes.all(c => name_characters.has(c)),
     "must be 1 to 24 capital letters, digits or any of .-/_"
 
+// A seller's offer or a buyer's bid, which is an offer to buy.
 pub data Offer is Json {
   price: Price,
   shares: Shares,
@@ -28,12 +29,45 @@ pub data Offer is Json {
 
 pub type Offers = List<Offer> where it.size <= max_offers
 
-// All of one market's waiting offers for one stock, in any order.
-pub data Snapshot is Json {
+// All of one market's waiting offers and bids for one stock, in any order.
+pub data Snapshot {
   market: Name,
   symbol: Name,
   as_of: Timestamp,  // Two snapshots can be nanoseconds apart, which a Moment couldn't tell.
-  fee: Fee,          // It's charged once for an order that buys anything here.
-  lot: Shares,       // Shares are taken from an offer in multiples of this.
+  fee: Fee,          // It's charged once for an order that trades anything here.
+  lot: Shares,       // Shares are traded with an offer or a bid in multiples of this.
   offers: Offers,
+  bids: Offers? = none,  // none if the snapshot says nothing about buyers
+}
+
+pub Snapshot is Json { null_is_none = false }
+
+// What the investor does.
+pub type Side = buy | sell
+
+// The side of a snapshot that an order trades with. For a sale, `offers` holds the bids.
+pub data Book {
+  market: Name,
+  symbol: Name,
+  as_of: Timestamp,
+  fee: Fee,
+  lot: Shares,
+  offers: Offers,
+}
+
+// Returns none if the snapshot says nothing about that side.
+pub fn Snapshot.book(self, side: Side) -> Book? {
+  claim (result is none) == (side == :sell and @bids is none)
+  claim if result is some(book) {
+    (book.market, book.symbol, book.as_of, book.fee, book.lot)
+        == (@market, @symbol, @as_of, @fee, @lot)
+      and if side == :sell { @bids == some(book.offers) } else { @offers == book.offers }
+  }
+
+  offers = match side {
+    :buy => @offers
+    :sell => try @bids
+  }
+
+  Book { market: @market, symbol: @symbol, as_of: @as_of, fee: @fee, lot: @lot, offers }
 }

@@ -82,7 +82,7 @@ fn Request.reply(self) -> Reply {
   // A quote is true to this request, and to the board as it stands when the clock is read.
   claim if result is :ok(preview) {
     preview.id == @id
-      and any Board.view(_, symbol, now) returned view {
+      and any Board.view(_, symbol, _, now) returned view {
         symbol == @symbol
           and Clock.now returned now
           and any order: Order { @asks_for(order) and preview.is_true(order, view) }
@@ -100,7 +100,7 @@ fn Request.reply(self) -> Reply {
   }
 
   order = @order() catch invalid { return :invalid(invalid) }
-  view = shared_state.read(SharedBoard, board => board.view(@symbol, Clock.now()))
+  view = shared_state.read(SharedBoard, board => board.view(@symbol, :buy, Clock.now()))
   if is_quick(order, view.fresh) { return :ok(Preview(@id, order, view)) }
 
   // A long search waits for another thread, so that it holds up neither the feed nor small orders.

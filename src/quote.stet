@@ -2,7 +2,7 @@
 import json { Json }
 import time { Timestamp }
 import ./basket { Basket, Fill, Portion, is_allowed, is_allowed_portion }
-import ./market { Money, Name, Snapshot }
+import ./market { Money, Name, Book }
 import ./order { Order }
 
 // The part of an order that goes to one market.
@@ -26,7 +26,7 @@ pub data Quote is Json {
 }
 
 // The leg buys something, takes from no offer twice, makes only allowed trades, and adds up.
-pub spec fn is_true_leg(leg: Leg, market: Snapshot, order: Order) -> Bool {
+pub spec fn is_true_leg(leg: Leg, market: Book, order: Order) -> Bool {
   leg.market == market.market
     and leg.as_of == market.as_of
     and leg.fee == market.fee
@@ -68,7 +68,7 @@ pub spec fn has_true_average(quote: Quote) -> Bool {
   (average.units - 1) * quote.shares < quote.cost.units <= average.units * quote.shares
 }
 
-pub spec fn is_true_quote(quote: Quote, order: Order, markets: [Snapshot]) -> Bool {
+pub spec fn is_true_quote(quote: Quote, order: Order, markets: [Book]) -> Bool {
   adds_up(quote)
     and accounts_for(quote, order)
     and has_true_average(quote)
@@ -78,7 +78,7 @@ pub spec fn is_true_quote(quote: Quote, order: Order, markets: [Snapshot]) -> Bo
 }
 
 // A basket can hold any legal split, so this says that none has more shares, or as many for less.
-pub spec fn is_best_quote(quote: Quote, order: Order, markets: [Snapshot]) -> Bool {
+pub spec fn is_best_quote(quote: Quote, order: Order, markets: [Book]) -> Bool {
   every rival: Basket {
     if rival.is_for(order, markets) {
       rival.shares < quote.shares or (rival.shares == quote.shares and rival.cost >= quote.cost)
@@ -86,13 +86,13 @@ pub spec fn is_best_quote(quote: Quote, order: Order, markets: [Snapshot]) -> Bo
   }
 }
 
-pub spec fn are_different(markets: [Snapshot]) -> Bool {
+pub spec fn are_different(markets: [Book]) -> Bool {
   every i in 0..markets.size {
     every j in 0..i { markets[j].market != markets[i].market }
   }
 }
 
-fn Leg.new(portion: Portion, market: Snapshot) -> Leg {
+fn Leg.new(portion: Portion, market: Book) -> Leg {
   claim every order: Order {
     if portion.shares > 0 and is_allowed_portion(portion, market, order) {
       is_true_leg(result, market, order)

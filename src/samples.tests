@@ -1,19 +1,14 @@
 // Short ways to write markets and orders in tests.
 import time { Timestamp }
-import ./market { Fee, Name, Offer, Offers, Price, Shares, Snapshot }
+import ./market { Fee, Name, Offer, Offers, Price, Shares, Book }
 import ./order { Budget, Order }
 
 pub fn offer(shares: Shares, price: Price) -> Offer { Offer { price, shares } }
 
 pub fn whole(shares: Shares, price: Price) -> Offer { Offer { price, shares, whole: true } }
 
-pub fn offering(
-  take offers: Offers,
-  fee: Fee = 0,
-  lot: Shares = 1,
-  name: Name = "EAST",
-) -> Snapshot {
-  Snapshot { market: name, symbol: "ACME", as_of: Timestamp.of(Moment.epoch()), fee, lot, offers }
+pub fn offering(take offers: Offers, fee: Fee = 0, lot: Shares = 1, name: Name = "EAST") -> Book {
+  Book { market: name, symbol: "ACME", as_of: Timestamp.of(Moment.epoch()), fee, lot, offers }
 }
 
 pub fn quantity(shares: Shares, limit: Price? = none) -> Order {

@@ -1,14 +1,14 @@
 // Chooses which offers an order takes: the most shares, and among those splits the cheapest.
 import ./basket { Basket }
 import ./knapsack { Knapsack, most_shares }
-import ./market { Snapshot }
+import ./market { Book }
 import ./order { Order }
 import ./sweep { combined_sweep, improved_sweep, open_offers, sweep }
 
 // `is_best` is false if the order was too large to compare every split.
 pub data Found { basket: Basket, is_best: Bool }
 
-pub fn search(order: Order, markets: [Snapshot], max_work: Int = knapsack.max_work) -> Found {
+pub fn search(order: Order, markets: [Book], max_work: Int = knapsack.max_work) -> Found {
   claim result.basket.is_for(order, markets)
   claim if result.is_best { result.basket.is_best() }
 
@@ -31,7 +31,7 @@ pub fn search(order: Order, markets: [Snapshot], max_work: Int = knapsack.max_wo
 }
 
 // Whether `search` would take only a fraction of a millisecond, as it does for most orders.
-pub fn is_quick(order: Order, markets: [Snapshot]) -> Bool {
+pub fn is_quick(order: Order, markets: [Book]) -> Bool {
   empty = Basket(order, markets)
   Knapsack(empty, most_shares(empty)).work() <= knapsack.max_work / 50
 }

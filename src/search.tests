@@ -4,7 +4,7 @@ import ./market { Money, Offer, Price }
 import ./samples { budget, offer, offering, quantity, whole }
 
 // Returns the shares that are bought, and their cost.
-fn totals(order: Order, markets: [Snapshot]) -> (Int, Money) {
+fn totals(order: Order, markets: [Book]) -> (Int, Money) {
   basket = search(order, markets).basket
   (basket.shares, basket.cost)
 }
@@ -49,7 +49,7 @@ type SmallMarkets = List<SmallMarket> where it.size <= 4
 type Amount = Int where 1 <= it <= 60
 data SmallOrder { amount: Amount, is_budget: Bool, limit: Few? }
 
-fn SmallMarket.snapshot(self) -> Snapshot {
+fn SmallMarket.book(self) -> Book {
   offers = @offers.map(((shares, price, whole)) => Offer { price: Money(price), shares, whole })
   offering(offers, fee: Money(@fee else 0), lot: @lot)
 }
@@ -66,7 +66,7 @@ fn combine(left: [(Int, Int)], right: [(Int, Int)]) -> List<(Int, Int)> {
 
 // The model, which lists all that could be bought and picks the best. It counts costs in Money's
 // smallest unit.
-fn best_by_listing(order: Order, markets: [Snapshot]) -> (Int, Money) {
+fn best_by_listing(order: Order, markets: [Book]) -> (Int, Money) {
   var purchases: List<(Int, Int)> = [(0, 0)]
   for market in markets {
     var here: List<(Int, Int)> = [(0, 0)]
@@ -92,10 +92,10 @@ fn best_by_listing(order: Order, markets: [Snapshot]) -> (Int, Money) {
 }
 
 test "the search finds the best of all splits" (order: SmallOrder, markets: SmallMarkets) {
-  snapshots = markets.map(market => market.snapshot())
-  found = search(order.order(), snapshots)
+  books = markets.map(market => market.book())
+  found = search(order.order(), books)
   expect found.is_best
-  expect (found.basket.shares, found.basket.cost) == best_by_listing(order.order(), snapshots)
+  expect (found.basket.shares, found.basket.cost) == best_by_listing(order.order(), books)
 }
 
 // A small limit on work sends these small orders down the path for large ones.
@@ -104,13 +104,13 @@ test "a limited search is honest about being best, and never loses to cheapest f
   markets: SmallMarkets,
   max_work: u8,
 ) {
-  snapshots = markets.map(market => market.snapshot())
-  found = search(order.order(), snapshots, max_work)
+  books = markets.map(market => market.book())
+  found = search(order.order(), books, max_work)
   if found.is_best {
-    expect (found.basket.shares, found.basket.cost) == best_by_listing(order.order(), snapshots)
+    expect (found.basket.shares, found.basket.cost) == best_by_listing(order.order(), books)
   }
 
-  empty = Basket(order.order(), snapshots)
+  empty = Basket(order.order(), books)
   expect not sweep(empty, open_offers(empty)).is_better_than(found.basket)
 }
 
@@ -118,7 +118,7 @@ test "a limited search is honest about being best, and never loses to cheapest f
 const lot_sizes = [1, 7, 100, 1000, 1001, 1500, 25_000, 1_000_003]
 
 // An offer holds only a few lots, or is taken whole, so the model can still list every split.
-fn random_market(edit rng: random.Rng, lots: [Int]) -> Snapshot {
+fn random_market(edit rng: random.Rng, lots: [Int]) -> Book {
   lot = lots[rng.below(lots.size)]
   offers = List.filled_by(1 + rng.below(3), _ => {
     price = Money.units(100_000 + rng.below(30) * 37)
@@ -133,7 +133,7 @@ fn random_market(edit rng: random.Rng, lots: [Int]) -> Snapshot {
 }
 
 // Half of the orders are within a share, or the smallest coin, of what some split comes to.
-fn random_order(edit rng: random.Rng, markets: [Snapshot]) -> Order {
+fn random_order(edit rng: random.Rng, markets: [Book]) -> Order {
   limit: Price? = if rng.below(4) == 0 { Money.units(100_000 + rng.below(30) * 37) } else { none }
   on_offer = markets.sum(market => market.offers.sum(offer => offer.shares))
   var shares = 1 + rng.below(on_offer), cash = 100_500 * shares
@@ -161,8 +161,8 @@ test "a split that's called the best is, with large lots and odd prices too" (se
 }
 
 // Offers of any size, at any price, of which no more than eight are whole.
-fn random_book(edit rng: random.Rng) -> List<Snapshot> {
-  var markets = List<Snapshot>(), wholes_left = 8
+fn random_book(edit rng: random.Rng) -> List<Book> {
+  var markets = List<Book>(), wholes_left = 8
   for _ in 0..1 + rng.below(4) {
     lot = [1, 1, 10][rng.below(3)]
     var offers = List<Offer>()
@@ -207,7 +207,7 @@ test "millions of shares are searched exactly if they come in large lots" {
 }
 
 // Like `totals`, for an order that's too large to search exactly.
-fn large_totals(order: Order, markets: [Snapshot]) -> (Int, Money) {
+fn large_totals(order: Order, markets: [Book]) -> (Int, Money) {
   found = search(order, markets, max_work: 100_000)
   expect not found.is_best
   (found.basket.shares, found.basket.cost)
@@ -293,7 +293,7 @@ test "only an order with a small table counts as quick" {
 
 // A test measures CPU time by counting steps, so these limits mean the same on every machine. Ten
 // million steps take a built server about 1.5 ms. `stet eval --cost` prints how many a call takes.
-fn search_within(million_steps: Int, order: Order, markets: [Snapshot]) -> (Int, Bool) {
+fn search_within(million_steps: Int, order: Order, markets: [Book]) -> (Int, Bool) {
   tasks.isolated(limits: tasks.Limits { cpu: :total(1ms * million_steps) }, () => {
     found = search(order, markets)
     (found.basket.shares, found.is_best)
@@ -301,7 +301,7 @@ fn search_within(million_steps: Int, order: Order, markets: [Snapshot]) -> (Int,
 }
 
 // Every market is full, no two markets' offers match, and the cheapest `wholes` on each are whole.
-fn full_books(smallest: Int, wholes: Int) -> List<Snapshot> {
+fn full_books(smallest: Int, wholes: Int) -> List<Book> {
   List.filled_by(16, market => {
     offers = List.filled_by(64, at => Offer {
       price: Money.units(100_000 + 100 * at),

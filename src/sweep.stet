@@ -50,8 +50,8 @@ pub fn open_offers(basket: Basket) -> List<Place> {
   claim are_open_offers(result, basket)
 
   var places = List<Place>()
-  for market, snapshot in basket.markets {
-    for offer in 0..snapshot.offers.size {
+  for market, book in basket.markets {
+    for offer in 0..book.offers.size {
       invariant are_listed(places, basket, market, offer)
 
       place = Place { market, offer }
