@@ -1,5 +1,7 @@
-// The shares that an order would take. A basket can only be filled by `buy_up_to`, which keeps
+// The shares that an order would trade. A basket can only be filled by `add_up_to`, which keeps
 // every rule of the order and the markets. So a search may choose badly, but never illegally.
+//
+// A sale trades with bids just as a purchase does with offers, so here "offer" means either.
 import json { Json }
 import ./market { Money, Offer, Book }
 import ./order { Order }
@@ -14,10 +16,10 @@ pub spec fn is_allowed(fill: Fill, market: Book, order: Order) -> Bool {
     and fill.shares <= offer.shares
     and fill.shares % market.lot == 0
     and (not offer.whole or fill.shares == 0 or fill.shares == offer.shares)
-    and (fill.shares == 0 or order.limit is not some(limit) or fill.price <= limit)
+    and (fill.shares == 0 or order.is_within_limit(fill.price))
 }
 
-// What's bought on one market. It has a fill for every offer, even if that's of no shares.
+// What's traded on one market. It has a fill for every offer, even if that's of no shares.
 pub type Portion {
   pub readonly fills: List<Fill>,
   pub readonly shares: Size = 0,
@@ -46,6 +48,9 @@ fn Portion.add(edit self, offer: Size, shares: Size, fee: Money) {
   @fee = fee
 }
 
+// What a sale brings in on this market.
+pub fn Portion.proceeds(self) -> Money { @subtotal - @fee }
+
 pub spec fn is_allowed_portion(portion: Portion, market: Book, order: Order) -> Bool {
   portion.fills.size == market.offers.size
     and portion.fee == (if portion.shares > 0 { market.fee } else { 0 })
@@ -57,14 +62,15 @@ pub type Basket {
   pub readonly markets: [Book],
   pub readonly portions: List<Portion>,  // one for each market
   pub readonly shares: Size = 0,
-  pub readonly cost: Money = 0,  // with fees
+  pub readonly cost: Money = 0,  // with fees, and for a sale it's minus the proceeds
 }
   claim @portions.size == @markets.size
     and every at, portion in @portions { is_allowed_portion(portion, @markets[at], @order) }
   claim @shares == @portions.sum(portion => portion.shares)
-  claim @cost.units == @portions.sum(portion => portion.subtotal.units + portion.fee.units)
+  claim @cost.units
+    == @portions.sum(portion => @order.cost_of(portion.subtotal.units) + portion.fee.units)
   claim match @order.goal {
-    :quantity(quantity) => @shares <= quantity
+    :quantity(quantity) | :sale(quantity, _) => @shares <= quantity
     :budget(budget) => @cost <= budget
   }
 
@@ -84,16 +90,31 @@ pub spec fn Basket.is_empty(self) -> Bool {
   }
 }
 
+pub fn Basket.proceeds(self) -> Money { -@cost }
+
+pub fn Basket.reaches_target(self) -> Bool {
+  @order.target() is some(target) and @proceeds() >= target
+}
+
 pub fn Basket.is_better_than(self, other: Basket) -> Bool {
-  @shares > other.shares or (@shares == other.shares and @cost < other.cost)
+  claim if other.order == @order { result == not other.is_as_good_as(self) }
+
+  if not @order.is_sale() {
+    return @shares > other.shares or (@shares == other.shares and @cost < other.cost)
+  }
+
+  if @reaches_target() and other.reaches_target() {
+    (@shares, @cost) < (other.shares, other.cost)
+  } else {
+    (@cost, @shares) < (other.cost, other.shares)
+  }
 }
 
-// It has more shares, or as many for no more money.
 pub spec fn Basket.is_as_good_as(self, rival: Basket) -> Bool {
-  @shares > rival.shares or (@shares == rival.shares and @cost <= rival.cost)
+  @order.is_as_good(@shares, @cost.units, rival.shares, rival.cost.units)
 }
 
-// A basket can hold any legal split, so this says that none has more shares, or as many for less.
+// A basket can hold any legal split, so this says that none is better.
 pub spec fn Basket.is_best(self) -> Bool {
   every rival: Basket {
     if rival.is_for(@order, @markets) { @is_as_good_as(rival) }
@@ -109,7 +130,7 @@ pub fn Basket.taken(self, place: Place) -> Size {
   @portions[place.market].fills[place.offer].shares
 }
 
-// The fee that one more purchase on this market would add.
+// The fee that one more trade on this market would add.
 pub fn Basket.fee_due(self, market: Size) -> Money {
   if @portions[market].shares == 0 { @markets[market].fee } else { 0 }
 }
@@ -123,9 +144,9 @@ pub spec fn Basket.can_add(self, place: Place, shares: Int) -> Bool {
   0 < shares <= offer.shares - portion.fills[place.offer].shares
     and shares % market.lot == 0
     and (not offer.whole or shares == offer.shares)
-    and (@order.limit is not some(limit) or offer.price <= limit)
+    and @order.is_within_limit(offer.price)
     and match @order.goal {
-      :quantity(quantity) => @shares + shares <= quantity
+      :quantity(quantity) | :sale(quantity, _) => @shares + shares <= quantity
       :budget(budget) => @cost.units + fee + offer.price.units * shares <= budget.units
     }
 }
@@ -141,7 +162,7 @@ pub fn Basket.room_for(self, place: Place, wanted: Size) -> Size {
   if not @order.accepts(offer.price) { return 0 }
 
   left_in_order = match @order.goal {
-    :quantity(quantity) => quantity - @shares
+    :quantity(quantity) | :sale(quantity, _) => quantity - @shares
     :budget(budget) =>
       (budget.units - @cost.units - @fee_due(place.market).units) / offer.price.units
   }
@@ -153,13 +174,36 @@ pub fn Basket.room_for(self, place: Place, wanted: Size) -> Size {
   if offer.whole and in_lots != offer.shares { 0 } else { in_lots }
 }
 
-pub fn Basket.buy_up_to(edit self, place: Place, wanted: Size) {
+pub fn Basket.add_up_to(edit self, place: Place, wanted: Size) {
   claim @is_for(old @order, old @markets)
 
   shares = @room_for(place, wanted)
   if shares == 0 { return }
 
-  @cost += @offer(place).price * shares + @fee_due(place.market)
+  value = @offer(place).price * shares
+  @cost += @fee_due(place.market) + if @order.is_sale() { -value } else { value }
   @shares += shares
   @portions[place.market].add(place.offer, shares, @markets[place.market].fee)
+}
+
+// Every market that a sale uses brings in more than its fee.
+pub spec fn Basket.covers_fees(self) -> Bool {
+  not @order.is_sale()
+    or every portion in @portions { portion.shares == 0 or portion.subtotal > portion.fee }
+}
+
+// Leaves out each market on which a sale brings in no more than the fee. That can only be told once
+// the basket is filled, since several bids may cover a fee that none of them does alone.
+pub fn Basket.drop_losses(edit self) {
+  claim @is_for(old @order, old @markets) and @covers_fees() and @is_as_good_as(old self)
+
+  if not @order.is_sale() { return }
+
+  for at, market in @markets {
+    if @portions[at].shares > 0 and @portions[at].proceeds() <= 0 {
+      @shares -= @portions[at].shares
+      @cost += @portions[at].proceeds()
+      @portions[at] = Portion(market)
+    }
+  }
 }

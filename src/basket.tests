@@ -1,11 +1,11 @@
 import ./market { max_shares }
-import ./samples { budget, offer, offering, quantity, whole }
+import ./samples { budget, offer, offering, quantity, sale, whole }
 
 // Buys all that it can of each offer in turn, and returns the shares and their cost.
 fn buy_all(order: Order, market: Book) -> (Int, Money) {
   markets = [market]
   var basket = Basket(order, markets)
-  for offer in 0..market.offers.size { basket.buy_up_to(Place { market: 0, offer }, max_shares) }
+  for offer in 0..market.offers.size { basket.add_up_to(Place { market: 0, offer }, max_shares) }
 
   (basket.shares, basket.cost)
 }
@@ -18,7 +18,7 @@ test "a purchase stops at the quantity, or when the offer runs out" {
 test "a second purchase from an offer gets only what's left of it" {
   markets = [offering([offer(50, 2)])]
   var basket = Basket(quantity(100), markets)
-  for _ in 0..3 { basket.buy_up_to(Place { market: 0, offer: 0 }, 30) }
+  for _ in 0..3 { basket.add_up_to(Place { market: 0, offer: 0 }, 30) }
 
   expect basket.shares == 50
 }
@@ -46,4 +46,34 @@ test "a fee is paid once, out of the budget, and only if something is bought" {
   expect buy_all(budget(34.9999), market) == (2, 25)
   expect buy_all(budget(14.9999), market) == (0, 0)
   expect buy_all(budget(1), market) == (0, 0)
+}
+
+// Sells all that it can to each bid in turn, and returns the shares and their proceeds.
+fn sell_all(order: Order, markets: [Book]) -> (Int, Money) {
+  var basket = Basket(order, markets)
+  for market, book in markets {
+    for offer in 0..book.offers.size { basket.add_up_to(Place { market, offer }, max_shares) }
+  }
+
+  basket.drop_losses()
+  (basket.shares, basket.proceeds())
+}
+
+test "a sale keeps to its quantity, the lots and the whole bids" {
+  expect sell_all(sale(30), [offering([offer(50, 2)])]) == (30, 60)
+  expect sell_all(sale(70), [offering([offer(50, 2)])]) == (50, 100)
+  expect sell_all(sale(250), [offering([offer(900, 1)], lot: 100)]) == (200, 200)
+  expect sell_all(sale(49), [offering([whole(50, 1)])]) == (0, 0)
+}
+
+test "a bid at the limit price is taken, and one just below it isn't" {
+  market = offering([offer(5, 9.9999), offer(5, 10)], fee: 1)
+  expect sell_all(sale(10, limit: 10), [market]) == (5, 49)
+}
+
+test "a sale leaves out a market that brings in no more than its fee" {
+  free = offering([offer(7, 1)])
+  bids = [offer(2, 3), offer(2, 2)]
+  expect sell_all(sale(20), [offering(bids, fee: 9.9999), free]) == (11, 7.0001)
+  expect sell_all(sale(20), [offering(bids, fee: each(10, 11)), free]) == (7, 7)
 }

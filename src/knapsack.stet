@@ -43,7 +43,7 @@ pub fn most_shares(basket: Basket) -> Size {
   places = open_offers(basket)
   proof rivals_add_up(basket, places)
   match basket.order.goal {
-    :quantity(quantity) =>
+    :quantity(quantity) | :sale(quantity, _) =>
       min(quantity - basket.shares, places.sum(place => basket.room_for(place, max_shares)))
     :budget(budget) => {
       var cash = budget - basket.cost, total = 0
@@ -189,7 +189,7 @@ pub fn Knapsack.fill(self, take basket: Basket) -> Basket {
   }
 
   cash = match basket.order.goal {
-    :quantity(_) => out_of_reach - 1
+    :quantity(_) | :sale(_, _) => out_of_reach - 1
     :budget(budget) => (budget - basket.cost).units
   }
 
@@ -202,7 +202,7 @@ pub fn Knapsack.fill(self, take basket: Basket) -> Basket {
 
     for index, piece in reverse group.pieces {
       if choices[at].uses_piece[index][cell] {
-        basket.buy_up_to(piece.place, piece.shares)
+        basket.add_up_to(piece.place, piece.shares)
         cell -= piece.shares / @stride
       }
     }

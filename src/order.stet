@@ -1,12 +1,61 @@
-// What an investor asks to buy.
+// What an investor asks to buy or sell.
 import ./market { Money, Price, Shares }
 
 pub type Budget = Money where 0 < it <= 1_000_000_000_000
-pub type Goal = quantity(Shares) | budget(Budget)
+
+// A purchase has a quantity or a budget. A sale has a quantity, and may have cash to raise.
+pub type Goal = quantity(Shares) | budget(Budget) | sale(quantity: Shares, target: Budget?)
 
 pub data Order {
   goal: Goal,
-  limit: Price? = none,  // the most to pay for any share, before fees
+  limit: Price? = none,  // the most to pay for any share, or the least to accept, before fees
 }
 
-pub fn Order.accepts(self, price: Price) -> Bool { price <= (@limit else price) }
+pub fn Order.is_sale(self) -> Bool { @goal is :sale(_, _) }
+
+pub fn Order.target(self) -> Budget? {
+  if @goal is :sale(_, target) { target } else { none }
+}
+
+pub fn Order.accepts(self, price: Price) -> Bool {
+  limit = @limit else return true
+  if @is_sale() { price >= limit } else { price <= limit }
+}
+
+// The rule is written out again, so that a slip in `accepts` breaks a claim.
+pub spec fn Order.is_within_limit(self, price: Money) -> Bool {
+  limit = @limit else return true
+  match @goal {
+    :quantity(_) | :budget(_) => price <= limit
+    :sale(_, _) => price >= limit
+  }
+}
+
+// What shares of this value cost the investor, in Money's smallest unit. A seller is paid for them.
+pub spec fn Order.cost_of(self, value: Int) -> Int {
+  if @goal is :sale(_, _) { -value } else { value }
+}
+
+// Whether a split of this many shares at this cost, with fees, is at least as good as its rival.
+// Costs are as in `cost_of`, so a sale's is minus its proceeds.
+pub spec fn Order.is_as_good(
+  self,
+  shares: Int,
+  cost: Int,
+  rival_shares: Int,
+  rival_cost: Int,
+) -> Bool {
+  :sale(_, target) =
+    @goal else return shares > rival_shares or (shares == rival_shares and cost <= rival_cost)
+
+  proceeds = -cost
+  rival_proceeds = -rival_cost
+  if target is some(cash) and max(proceeds, rival_proceeds) >= cash.units {
+    proceeds >= cash.units
+      and (rival_proceeds < cash.units
+        or shares < rival_shares
+        or (shares == rival_shares and proceeds >= rival_proceeds))
+  } else {
+    proceeds > rival_proceeds or (proceeds == rival_proceeds and shares <= rival_shares)
+  }
+}

@@ -62,6 +62,7 @@ spec fn Request.asks_for(self, order: Order) -> Bool {
   keeps_limit and match order.goal {
     :quantity(quantity) => @quantity == quantity and @budget is none
     :budget(budget) => @budget == budget and @quantity is none
+    :sale(_, _) => false
   }
 }
 

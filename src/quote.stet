@@ -59,6 +59,7 @@ pub spec fn accounts_for(quote: Quote, order: Order) -> Bool {
       and quote.cost <= budget
       and quote.unspent_budget is some(left)
       and quote.cost.units + left.units == budget.units
+    :sale(_, _) => false
   }
 }
 

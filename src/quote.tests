@@ -9,7 +9,7 @@ fn quote_of(order: Order, places: [(Size, Size)]) -> Quote {
     offering([offer(5, 11), offer(2, 10)], fee: 1, name: "WEST"),
   ]
   var basket = Basket(order, markets)
-  for (market, offer) in places { basket.buy_up_to(Place { market, offer }, max_shares) }
+  for (market, offer) in places { basket.add_up_to(Place { market, offer }, max_shares) }
 
   Quote(basket)
 }

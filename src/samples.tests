@@ -16,3 +16,7 @@ pub fn quantity(shares: Shares, limit: Price? = none) -> Order {
 }
 
 pub fn budget(cash: Budget, limit: Price? = none) -> Order { Order { goal: :budget(cash), limit } }
+
+pub fn sale(shares: Shares, target: Budget? = none, limit: Price? = none) -> Order {
+  Order { goal: :sale(shares, target), limit }
+}

@@ -47,7 +47,7 @@ fn without_dearest(take basket: Basket, allowance: Size) -> Basket {
 
     returned = min(taken, allowances[place.market] / step * step)
     allowances[place.market] -= returned
-    kept.buy_up_to(place, taken - returned)
+    kept.add_up_to(place, taken - returned)
   }
 
   kept

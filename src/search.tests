@@ -83,7 +83,7 @@ fn best_by_listing(order: Order, markets: [Book]) -> (Int, Money) {
   }
 
   allowed = purchases.filter(((n, cost)) => match order.goal {
-    :quantity(most) => n <= most
+    :quantity(most) | :sale(most, _) => n <= most
     :budget(cash) => cost <= cash.units
   })
 

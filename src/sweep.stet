@@ -66,7 +66,7 @@ pub fn open_offers(basket: Basket) -> List<Place> {
 pub fn sweep(take basket: Basket, sequence: [Place]) -> Basket {
   from basket
 
-  for place in sequence { basket.buy_up_to(place, max_shares) }
+  for place in sequence { basket.add_up_to(place, max_shares) }
 
   basket
 }
