@@ -159,8 +159,6 @@ pub fn Basket.room_for(self, place: Place, wanted: Size) -> Size {
   }
 
   offer = @offer(place)
-  if not @order.accepts(offer.price) { return 0 }
-
   left_in_order = match @order.goal {
     :quantity(quantity) | :sale(quantity, _) => quantity - @shares
     :budget(budget) =>
@@ -171,10 +169,14 @@ pub fn Basket.room_for(self, place: Place, wanted: Size) -> Size {
   if most <= 0 { return 0 }
 
   in_lots = most - most % @markets[place.market].lot
-  if offer.whole and in_lots != offer.shares { 0 } else { in_lots }
+  if offer.whole and in_lots != offer.shares { return 0 }
+
+  // Most of a large order's calls have returned by now, so the limit comes last.
+  if @order.accepts(offer.price) { in_lots } else { 0 }
 }
 
-pub fn Basket.add_up_to(edit self, place: Place, wanted: Size) {
+// It's inline because a large order's sweeps spend most of their time here.
+pub inline fn Basket.add_up_to(edit self, place: Place, wanted: Size) {
   claim @is_for(old @order, old @markets)
 
   shares = @room_for(place, wanted)

@@ -2,11 +2,13 @@
 //
 // Fees, lots and whole offers make this a knapsack problem. Each offer is cut into pieces that are
 // taken or left, and a table with a cell for each number of shares is updated once for each piece.
+// A sale has the same table, since its cheapest way to a number of shares has the most proceeds.
 part proofs/pieces, proofs/rivals, proofs/table
 
 import ./basket { Basket, Fill, Place }
 import ./market { max_shares }
-import ./sweep { are_open_offers, open_offers, price_at }
+import ./order { Order }
+import ./sweep { are_open_offers, open_offers, charge_at }
 
 // The most cells to update for one table. Each takes about a nanosecond and a byte.
 pub const max_work = 16_000_000
@@ -17,7 +19,7 @@ const passes_per_market = 16
 // More than any order costs, and small enough that adding any piece's cost still fits an Int.
 const out_of_reach = 1 << 62
 
-// Costs in this module are in Money's smallest unit.
+// Costs in this module are in Money's smallest unit, and include the order's surcharge.
 data Piece { place: Place, shares: Size, cost: Int }
 data Group { fee: Int, pieces: List<Piece> }  // one market's pieces
 
@@ -110,7 +112,7 @@ pub fn Knapsack.new(basket: Basket, reach: Size) -> Knapsack {
       }
 
       step = if offer.whole { shares } else { book.lot }
-      added = cut(place, shares, step, offer.price.units)
+      added = cut(place, shares, step, basket.order.charge(offer.price))
       proof offer_is_cut(pieces, added, basket, places, market, at, reach, divisible, shares)
       proof stride_is_narrowed(groups, pieces, stride, added, step, stride.gcd(step))
       pieces += added
@@ -170,11 +172,45 @@ pub spec fn Knapsack.can_match(self, rival: Basket) -> Bool {
     and least(@groups, [], rival.shares) <= rival.cost.units < out_of_reach
 }
 
-// Adds the most shares that are within reach, at the least cost. The basket has to be the one that
-// this was prepared for.
+// What a cell's shares add to the basket's own cost, which has no surcharge.
+fn Knapsack.cost_at(self, costs: [Int], cell: Size, order: Order) -> Int {
+  costs[cell] - order.surcharge() * cell * @stride
+}
+
+// A purchase takes the most shares that it can pay for.
+fn Knapsack.cell_to_buy(self, costs: [Int], basket: Basket) -> Size {
+  cash = if basket.order.goal is :budget(budget) {
+    (budget - basket.cost).units
+  } else {
+    out_of_reach - 1
+  }
+
+  cell = costs.find_last_where(cost => cost <= cash) else panic("buying nothing is free")
+  proof last_cell_wins(self, costs, cash, cell)
+  cell
+}
+
+// A sale takes the fewest shares that reach its target, or else that have the most proceeds.
+fn Knapsack.cell_to_sell(self, costs: [Int], basket: Basket) -> Size {
+  target = basket.order.target()
+  var best = 0, most = basket.proceeds().units
+  for cell in 0..costs.size {
+    proceeds = basket.proceeds().units - @cost_at(costs, cell, basket.order)
+    if target is some(cash) and proceeds >= cash.units { return cell }
+    if proceeds > most {
+      best = cell
+      most = proceeds
+    }
+  }
+
+  best
+}
+
+// Makes the best addition that's within reach. The basket has to be the one that this was prepared
+// for.
 pub fn Knapsack.fill(self, take basket: Basket) -> Basket {
   from basket
-  claim result.is_for(old basket.order, old basket.markets)
+  claim result.is_for(old basket.order, old basket.markets) and result.covers_fees()
   claim every rival: Basket {
     if is_rival(rival, old basket) and @can_match(rival) { result.is_as_good_as(rival) }
   }
@@ -188,14 +224,14 @@ pub fn Knapsack.fill(self, take basket: Basket) -> Basket {
     choices.push(@add_group(edit costs, at))
   }
 
-  cash = match basket.order.goal {
-    :quantity(_) | :sale(_, _) => out_of_reach - 1
-    :budget(budget) => (budget - basket.cost).units
+  order = basket.order
+  var cell = if order.is_sale() {
+    @cell_to_sell(costs, basket)
+  } else {
+    @cell_to_buy(costs, basket)
   }
 
-  var cell = costs.find_last_where(cost => cost <= cash) else panic("buying nothing is free")
-  planned = (basket.shares + cell * @stride, basket.cost.units + costs[cell])
-  proof last_cell_wins(self, costs, cash, cell)
+  planned = (basket.shares + cell * @stride, basket.cost.units + @cost_at(costs, cell, order))
 
   for at, group in reverse @groups {
     if not choices[at].uses_market[cell] { continue }
@@ -213,5 +249,6 @@ pub fn Knapsack.fill(self, take basket: Basket) -> Basket {
     panic("the pieces don't add up to their cell")
   }
 
+  basket.drop_losses()
   basket
 }

@@ -7,9 +7,10 @@ import time { Timestamp }
 pub const max_markets = 16
 pub const max_offers = 64
 pub const max_shares = 100_000_000
+pub const max_price = 2_000_000
 
 pub type Money = Decimal(4)
-pub type Price = Money where 0 < it <= 2_000_000
+pub type Price = Money where 0 < it <= max_price
 pub type Fee = Money where 0 <= it <= 1_000_000
 pub type Shares = Int where 1 <= it <= max_shares
 

@@ -1,5 +1,5 @@
 // What an investor asks to buy or sell.
-import ./market { Money, Price, Shares }
+import ./market { Money, Price, Shares, max_price }
 
 pub type Budget = Money where 0 < it <= 1_000_000_000_000
 
@@ -29,6 +29,17 @@ pub spec fn Order.is_within_limit(self, price: Money) -> Bool {
     :quantity(_) | :budget(_) => price <= limit
     :sale(_, _) => price >= limit
   }
+}
+
+// The search works with costs above zero, so it adds this to the cost of each share that's sold.
+// Among splits of the same number of shares, that doesn't change which is the best.
+pub fn Order.surcharge(self) -> Int {
+  if @is_sale() { Money(max_price).units + 1 } else { 0 }
+}
+
+// What the search charges for a share at this price. It's least for the best offer or bid.
+pub fn Order.charge(self, price: Price) -> Int {
+  if @is_sale() { @surcharge() - price.units } else { price.units }
 }
 
 // What shares of this value cost the investor, in Money's smallest unit. A seller is paid for them.

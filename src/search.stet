@@ -1,4 +1,4 @@
-// Chooses which offers an order takes: the most shares, and among those splits the cheapest.
+// Chooses which offers or bids an order takes. `Order.is_as_good` says which split is the best.
 import ./basket { Basket }
 import ./knapsack { Knapsack, most_shares }
 import ./market { Book }

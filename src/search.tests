@@ -1,7 +1,7 @@
 import random
 import tasks
 import ./market { Money, Offer, Price }
-import ./samples { budget, offer, offering, quantity, whole }
+import ./samples { budget, offer, offering, quantity, sale, whole }
 
 // Returns the shares that are bought, and their cost.
 fn totals(order: Order, markets: [Book]) -> (Int, Money) {
@@ -355,4 +355,107 @@ test "an order that counts as quick takes a small part of that work" {
     expect search_within(4, quantity(shares), markets) == (shares, true)
     shares += shares / 5
   }
+}
+
+// Returns the shares that are sold, and their proceeds.
+fn best_sale(order: Order, markets: [Book]) -> (Int, Money) {
+  found = search(order, markets)
+  expect found.is_best
+  (found.basket.shares, found.basket.proceeds())
+}
+
+test "the highest bids are taken first, on any market and in any order" {
+  markets = [offering([offer(10, 1), offer(10, 4)]), offering([offer(10, 2), offer(10, 3)])]
+  expect best_sale(sale(25), markets) == (25, 80)
+  expect best_sale(sale(25, limit: 3), markets) == (20, 70)
+  expect best_sale(sale(25, target: 70), markets) == (20, 70)
+  expect best_sale(sale(25, target: 70.0001), markets) == (21, 72)
+  expect best_sale(sale(25, target: 81), markets) == (25, 80)
+  expect best_sale(sale(25, target: 1), []) == (0, 0)
+}
+
+test "shares stay unsold where selling them would bring in nothing more" {
+  markets = [offering([offer(500, 1)]), offering([offer(500, 0.995)], fee: 9.95)]
+  expect best_sale(sale(each(501, 510)), markets) == (500, 500)
+  expect best_sale(sale(511), markets) == (511, 500.995)
+  expect best_sale(sale(100), [offering([offer(99, 10), whole(100, 9)])]) == (99, 990)
+  expect best_sale(sale(100), [offering([offer(90, 10), whole(100, 9)])]) == (90, 900)
+}
+
+// The model for sales, which lists all that could be sold and picks the best.
+fn best_sale_by_listing(order: Order, markets: [Book]) -> (Int, Money) {
+  :sale(most, target) = order.goal else panic("this model is for sales")
+  var sales: List<(Int, Int)> = [(0, 0)]
+  for market in markets {
+    var here: List<(Int, Int)> = [(0, 0)]
+    for Offer { price, shares: size, whole: is_whole } in market.offers {
+      if order.limit is some(limit) and price < limit { continue }
+      options = List
+        .filled_by(size / market.lot + 1, lots => lots * market.lot)
+        .filter(n => not is_whole or n == 0 or n == size)
+      here = combine(here, options.map(n => (n, n * price.units)))
+    }
+
+    fee = market.fee.units
+    worthwhile = here.filter(((_, value)) => value > fee).map(((n, value)) => (n, value - fee))
+    sales = combine(sales, worthwhile + [(0, 0)])
+  }
+
+  allowed = sales.filter(((n, _)) => n <= most)
+  enough = allowed.filter(((_, cash)) => target is some(wanted) and cash >= wanted.units)
+  (shares, proceeds) = enough.min_by(((n, cash)) => (n, -cash))
+    else allowed.min_by(((n, cash)) => (-cash, n))
+    else panic("selling nothing is allowed")
+  (shares, Money.units(proceeds))
+}
+
+data SmallSale { quantity: Amount, target: Amount?, limit: Few? }
+
+fn SmallSale.order(self) -> Order {
+  sale(@quantity, @target.map(cash => Money(cash)), @limit.map(price => Money(price)))
+}
+
+test "the search finds the best of all sales" (order: SmallSale, markets: SmallMarkets) {
+  books = markets.map(market => market.book())
+  expect best_sale(order.order(), books) == best_sale_by_listing(order.order(), books)
+}
+
+// Half of the targets are within the smallest coin of what some split brings in.
+fn random_sale(edit rng: random.Rng, markets: [Book]) -> Order {
+  limit: Price? = if rng.below(4) == 0 { Money.units(100_000 + rng.below(30) * 37) } else { none }
+  shares = 1 + rng.below(markets.sum(market => market.offers.sum(bid => bid.shares)))
+  if rng.below(3) == 0 { return sale(shares, limit: limit) }
+
+  fewer = 1 + rng.below(shares)
+  var cash = 100_500 * fewer
+  if rng.below(2) == 0 {
+    cash =
+      max(best_sale_by_listing(sale(fewer, limit: limit), markets).1.units - 1 + rng.below(3), 1)
+  }
+
+  sale(shares, Money.units(cash), limit)
+}
+
+test "a sale that's called the best is, with large lots and odd prices too" (seed: u64) {
+  var rng = random.new(seed)
+  lots = List.filled_by(2, _ => lot_sizes[rng.below(lot_sizes.size)])
+  markets = List.filled_by(1 + rng.below(3), _ => random_market(edit rng, lots))
+  order = random_sale(edit rng, markets)
+  found = search(order, markets, max_work: 400_000)
+  if found.is_best {
+    expect (found.basket.shares, found.basket.proceeds()) == best_sale_by_listing(order, markets)
+  }
+}
+
+test "a sale of 2,000 shares is searched exactly on the hardest full books" {
+  markets = List.filled(16, offering(List.filled(64, offer(32, 10)), fee: 1))
+  expect best_sale(sale(2000, target: each(none, 19_999, 20_000)), markets) == (2000, 19_999)
+}
+
+test "the highest and lowest bids don't overflow a sale's table" {
+  top = offering([offer(100_000_000, 2_000_000)], fee: 1_000_000, lot: 50_000_000)
+  expect best_sale(sale(100_000_000), [top]) == (100_000_000, 199_999_999_000_000)
+
+  bottom = offering([whole(99_000_000, 0.0001), whole(100_000_000, 0.0001)], fee: 9000)
+  expect best_sale(sale(100_000_000), List.filled(16, bottom)) == (100_000_000, 1000)
 }

@@ -5,15 +5,15 @@ import ./market { max_shares }
 // Each whole offer that's tried in every combination doubles the number of sweeps.
 const max_combined = 8
 
-pub spec fn price_at(basket: Basket, place: Place) -> Int {
+pub spec fn charge_at(basket: Basket, place: Place) -> Int {
   market = basket.markets.get(place.market) else return 0
   offer = market.offers.get(place.offer) else return 0
-  offer.price.units
+  basket.order.charge(offer.price)
 }
 
-// Each offer that could be bought from next is listed once, and the cheapest come first.
+// Each offer that could be traded with next is listed once, and the best prices come first.
 pub spec fn are_open_offers(places: [Place], basket: Basket) -> Bool {
-  (every place in places { price_at(basket, place) > 0 })
+  (every place in places { charge_at(basket, place) > 0 })
     and (every place: Place {
       every shares: Int {
         if basket.can_add(place, shares) { places.has(place) }
@@ -21,7 +21,7 @@ pub spec fn are_open_offers(places: [Place], basket: Basket) -> Bool {
     })
     and every i in 0..places.size {
       every j in 0..i {
-        places[j] != places[i] and price_at(basket, places[j]) <= price_at(basket, places[i])
+        places[j] != places[i] and charge_at(basket, places[j]) <= charge_at(basket, places[i])
       }
     }
 }
@@ -29,7 +29,7 @@ pub spec fn are_open_offers(places: [Place], basket: Basket) -> Bool {
 // The open offers before this one are listed once each.
 spec fn are_listed(places: [Place], basket: Basket, market: Int, offer: Int) -> Bool {
   (every place in places {
-    price_at(basket, place) > 0
+    charge_at(basket, place) > 0
       and (place.market < market or (place.market == market and place.offer < offer))
   })
     and (every place: Place {
@@ -45,7 +45,7 @@ spec fn are_listed(places: [Place], basket: Basket, market: Int, offer: Int) -> 
     }
 }
 
-// Returns the offers that could each be bought from next, cheapest first.
+// Returns the offers that could each be traded with next: the cheapest first, or the highest bid.
 pub fn open_offers(basket: Basket) -> List<Place> {
   claim are_open_offers(result, basket)
 
@@ -59,7 +59,7 @@ pub fn open_offers(basket: Basket) -> List<Place> {
     }
   }
 
-  places.sort_by_int(place => basket.offer(place).price.units)
+  places.sort_by_int(place => basket.order.charge(basket.offer(place).price))
   places
 }
 

@@ -123,7 +123,7 @@ spec fn is_offer_cut(
       added,
       shares,
       if is_whole(empty, place) { shares } else { lot },
-      price_at(empty, place),
+      charge_at(empty, place),
     )
 }
 
@@ -143,7 +143,7 @@ proof fn follows_offer(
 ) {
   require is_rival(rival, empty), can_follow(pieces, rival, done, divisible, lot)
   require empty.markets.get(place.market) is some(market) and market.lot == lot
-  require last_price(rival, done) <= price_at(empty, place),
+  require last_price(rival, done) <= charge_at(empty, place),
     held_in(rival, done) + held(rival, place) <= reach
 
   spec whole = is_whole(empty, place)
@@ -167,7 +167,7 @@ proof fn follows_offer(
 
   rival_fits(rival, empty, place)
   taken = held(rival, place)
-  price = price_at(empty, place)
+  price = charge_at(empty, place)
   spare = divisible - divisible_in(rival, done)
   prove taken % lot == 0 and shares % lot == 0 and shares >= 0
   prove if not whole and taken > spare { empty.can_add(place, taken - spare) }
@@ -231,7 +231,7 @@ proof fn offer_is_cut(
 
   // A market's own offers are cheapest first too, so the latest price never falls.
   prove every i in 0..here.size {
-    every j in 0..i { price_at(empty, here[j]) <= price_at(empty, here[i]) }
+    every j in 0..i { charge_at(empty, here[j]) <= charge_at(empty, here[i]) }
   }
 
   prove every rival: Basket {

@@ -25,7 +25,7 @@ spec fn paid_in(rival: Basket, places: [Place]) -> Int { places.sum(place => pai
 // Whatever a rival takes from an offer, an empty basket could take too.
 proof fn rival_fits(rival: Basket, empty: Basket, place: Place) {
   require is_rival(rival, empty)
-  claim paid(rival, place) == price_at(empty, place) * held(rival, place)
+  claim paid(rival, place) == charge_at(empty, place) * held(rival, place)
   claim held(rival, place) == 0 or empty.can_add(place, held(rival, place))
 
   if rival.portions.get(place.market) is some(portion)
@@ -133,7 +133,7 @@ proof fn rivals_add_up(empty: Basket, places: [Place]) {
 
 spec fn last_price(basket: Basket, places: [Place]) -> Int {
   last = places.last() else return 0
-  price_at(basket, last)
+  charge_at(basket, last)
 }
 
 // On the offers so far, no rival has more than `total` shares, nor any that were cheaper than ours:
@@ -160,7 +160,7 @@ proof fn keeps_outbuying(
   require are_open_offers(places, empty), 0 <= at < places.size, shares >= 0
   require outbuys_all(empty, places[..at], total, spent)
 
-  spec price = price_at(empty, places[at])
+  spec price = charge_at(empty, places[at])
 
   require empty.order.goal is :budget(budget)
     and (budget.units - spent - shares * price < price or every most: Int {
