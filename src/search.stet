@@ -9,11 +9,11 @@ import ./sweep { combined_sweep, improved_sweep, open_offers, sweep }
 pub data Found { basket: Basket, is_best: Bool }
 
 pub fn search(order: Order, markets: [Book], max_work: Int = knapsack.max_work) -> Found {
-  claim result.basket.is_for(order, markets)
+  claim result.basket.is_for(order, markets) and result.basket.covers_fees()
   claim if result.is_best { result.basket.is_best() }
 
   empty = Basket(order, markets)
-  everything = Knapsack(empty, most_shares(empty))
+  everything = Knapsack(empty, full_reach(empty))
   if everything.work() <= max_work {
     return Found { basket: everything.fill(empty), is_best: true }
   }
@@ -30,14 +30,25 @@ pub fn search(order: Order, markets: [Book], max_work: Int = knapsack.max_work) 
   Found { basket: best, is_best: false }
 }
 
+// Returns a number of shares that the best split doesn't exceed. So a small target is searched
+// exactly, however many shares the investor holds.
+fn full_reach(empty: Basket) -> Size {
+  if empty.order.target() is not none {
+    rough = sweep(empty, open_offers(empty))
+    if rough.reaches_target() { return rough.shares }
+  }
+
+  most_shares(empty)
+}
+
 // Whether `search` would take only a fraction of a millisecond, as it does for most orders.
 pub fn is_quick(order: Order, markets: [Book]) -> Bool {
   empty = Basket(order, markets)
-  Knapsack(empty, most_shares(empty)).work() <= knapsack.max_work / 50
+  Knapsack(empty, full_reach(empty)).work() <= knapsack.max_work / 50
 }
 
-// Returns the basket without its dearest shares on each market, up to `allowance` of them on each.
-fn without_dearest(take basket: Basket, allowance: Size) -> Basket {
+// Returns the basket without its worst-priced shares, up to `allowance` of them on each market.
+fn without_worst(take basket: Basket, allowance: Size) -> Basket {
   var kept = Basket(basket.order, basket.markets)
   var allowances = List.filled(basket.markets.size, allowance)
   for place in reverse open_offers(kept) {
@@ -56,13 +67,14 @@ fn without_dearest(take basket: Basket, allowance: Size) -> Basket {
 // Gives back as much of a rough basket as `max_work` allows, and chooses that part exactly. The
 // same shares can be chosen again, so the result is never worse.
 fn refine(take rough: Basket, max_work: Int) -> Basket {
-  claim result.is_for(old rough.order, old rough.markets)
+  proved require rough.covers_fees()
+  claim result.is_for(old rough.order, old rough.markets) and result.covers_fees()
 
   markets_used = rough.portions.count(portion => portion.shares > 0)
   var reach = most_shares(Basket(rough.order, rough.markets))
   while reach > 0 {
     // Half of the reach is left for shares that the rough basket didn't find.
-    kept = without_dearest(rough, reach / 2 / max(markets_used, 1))
+    kept = without_worst(rough, reach / 2 / max(markets_used, 1))
     rest = Knapsack(kept, min(reach, most_shares(kept)))
     if rest.work() <= max_work { return rest.fill(kept) }
     reach /= 2

@@ -420,6 +420,73 @@ test "the search finds the best of all sales" (order: SmallSale, markets: SmallM
   expect best_sale(order.order(), books) == best_sale_by_listing(order.order(), books)
 }
 
+// The model of taking the highest bids first. It finds the last bid's lots by halving, and shares
+// no arithmetic with the sweep.
+fn highest_first(order: Order, markets: [Book]) -> (Int, Money) {
+  :sale(most, target) = order.goal else panic("this model is for sales")
+  var bids = List<(Size, Offer)>()
+  for at, market in markets { bids += market.offers.map(bid => (at, bid)) }
+
+  var sold = List<(Size, Int, Money)>()
+  for (at, bid) in bids.sorted_by(((_, bid)) => -bid.price.units) {
+    if order.limit is some(limit) and bid.price < limit { continue }
+    step = if bid.whole { bid.shares } else { markets[at].lot }
+    if step % markets[at].lot != 0 { continue }
+
+    var low = 0, high = min(bid.shares, most - sold.sum(each => each.1)) / step
+    while low < high {
+      middle = (low + high) / 2
+      (_, proceeds) = worthwhile_totals(sold + [(at, middle * step, bid.price)], markets)
+      if target is some(cash) and proceeds >= cash { high = middle } else { low = middle + 1 }
+    }
+
+    sold.push((at, high * step, bid.price))
+  }
+
+  worthwhile_totals(sold, markets)
+}
+
+// Each sale is a market's position, shares and a price. Markets that don't pay are left out.
+fn worthwhile_totals(sold: [(Size, Int, Money)], markets: [Book]) -> (Int, Money) {
+  var shares = 0, proceeds: Money = 0
+  for at, market in markets {
+    here = sold.filter(each => each.0 == at)
+    value = here.sum(((_, n, price)) => price * n)
+    if value <= market.fee { continue }
+    shares += here.sum(each => each.1)
+    proceeds += value - market.fee
+  }
+
+  (shares, proceeds)
+}
+
+// What any sale is promised, whether or not it's the best.
+fn expect_good_sale(basket: Basket) {
+  for at, portion in basket.portions {
+    expect portion.shares == 0 or portion.subtotal > basket.markets[at].fee
+  }
+
+  (shares, proceeds) = highest_first(basket.order, basket.markets)
+  target = basket.order.target()
+  expect basket.proceeds() >= min(proceeds, target else proceeds)
+  if target is some(cash) and proceeds >= cash { expect basket.shares <= shares }
+}
+
+test "a limited search for a sale is honest about being best, and never loses to highest first" (
+  order: SmallSale,
+  markets: SmallMarkets,
+  max_work: u8,
+) {
+  books = markets.map(market => market.book())
+  found = search(order.order(), books, max_work)
+  if found.is_best {
+    expect (found.basket.shares, found.basket.proceeds())
+      == best_sale_by_listing(order.order(), books)
+  }
+
+  expect_good_sale(found.basket)
+}
+
 // Half of the targets are within the smallest coin of what some split brings in.
 fn random_sale(edit rng: random.Rng, markets: [Book]) -> Order {
   limit: Price? = if rng.below(4) == 0 { Money.units(100_000 + rng.below(30) * 37) } else { none }
@@ -445,6 +512,8 @@ test "a sale that's called the best is, with large lots and odd prices too" (see
   if found.is_best {
     expect (found.basket.shares, found.basket.proceeds()) == best_sale_by_listing(order, markets)
   }
+
+  expect_good_sale(found.basket)
 }
 
 test "a sale of 2,000 shares is searched exactly on the hardest full books" {
@@ -458,4 +527,53 @@ test "the highest and lowest bids don't overflow a sale's table" {
 
   bottom = offering([whole(99_000_000, 0.0001), whole(100_000_000, 0.0001)], fee: 9000)
   expect best_sale(sale(100_000_000), List.filled(16, bottom)) == (100_000_000, 1000)
+}
+
+test "a small target is searched exactly and quickly, however large the quantity" {
+  markets = [offering([offer(100_000_000, 2)], fee: 1)]
+  expect best_sale(sale(100_000_000, target: 1000), markets) == (501, 1001)
+  expect is_quick(sale(100_000_000, target: 1000), markets)
+  expect not is_quick(sale(100_000_000), markets)
+}
+
+// Like `best_sale`, for a sale that's too large to search exactly.
+fn large_sale(order: Order, markets: [Book]) -> (Int, Money) {
+  found = search(order, markets, max_work: 100_000)
+  expect not found.is_best
+  (found.basket.shares, found.basket.proceeds())
+}
+
+test "a large sale stops at its target, and not before" {
+  markets = [offering([offer(400_000, 3), offer(900_000, 2)], fee: 5)]
+  expect large_sale(sale(1_000_000, target: 1_999_995), markets) == (800_000, 1_999_995)
+  expect large_sale(sale(1_000_000, target: 1_999_995.0001), markets) == (800_001, 1_999_997)
+  expect large_sale(sale(1_000_000, target: 9_000_000), markets) == (1_000_000, 2_399_995)
+}
+
+test "a large sale passes over a high bid that doesn't cover its fee" {
+  markets = [offering([offer(50_000, 2)], fee: 100_000), offering([offer(9_000_000, 1)])]
+  expect large_sale(sale(1_000_000), markets) == (1_000_000, 1_000_000)
+  expect large_sale(sale(1_000_000, target: 700_000), markets) == (700_000, 700_000)
+  expect large_sale(sale(1_000_000), [offering([offer(9_000_000, 1)], fee: 1_000_000)]) == (0, 0)
+}
+
+test "a large sale makes room for a large whole bid" {
+  markets = [offering([offer(50_001, 2), whole(990_000, 1)])]
+  expect large_sale(sale(1_000_000), markets) == (1_000_000, 1_010_000)
+}
+
+test "a large sale doesn't overshoot its target with whole bids where smaller ones would do" {
+  blocks = List.filled(20, whole(5_000_001, 10)) + List.filled(20, whole(100_000, 8))
+  expect large_sale(sale(100_000_000, target: 2_400_000), [offering(blocks)])
+    == (300_000, 2_400_000)
+}
+
+test "the largest sale doesn't overflow" {
+  markets = [offering([offer(100_000_000, 2_000_000)], fee: 1_000_000)]
+  expect large_sale(sale(100_000_000), markets) == (100_000_000, 199_999_999_000_000)
+  expect large_sale(sale(100_000_000, target: 1_000_000_000_000), markets)
+    == (500_001, 1_000_001_000_000)
+
+  pennies = [offering([offer(100_000_000, 0.0001)])]
+  expect large_sale(sale(100_000_000, target: 1_000_000_000_000), pennies) == (100_000_000, 10_000)
 }

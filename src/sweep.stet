@@ -1,6 +1,6 @@
 // Quick plans, which go through the offers in some sequence and take all that they can of each.
 import ./basket { Basket, Place }
-import ./market { max_shares }
+import ./market { Money, max_shares }
 
 // Each whole offer that's tried in every combination doubles the number of sweeps.
 const max_combined = 8
@@ -63,11 +63,41 @@ pub fn open_offers(basket: Basket) -> List<Place> {
   places
 }
 
+// The fewest shares that can be traded with an offer.
+fn step_at(basket: Basket, place: Place) -> Size {
+  offer = basket.offer(place)
+  if offer.whole { offer.shares } else { basket.markets[place.market].lot }
+}
+
+// Stops at the first lot or whole bid that raises the target. A market that hasn't covered its fee
+// would be dropped, so it counts for nothing.
+fn sell_until(edit basket: Basket, sequence: [Place], target: Money) {
+  claim basket.is_for(old basket.order, old basket.markets)
+
+  var raised = basket.portions.sum(portion => max(portion.proceeds(), 0))
+  for place in sequence {
+    if raised >= target { return }
+
+    here = basket.portions[place.market].proceeds()
+    elsewhere = raised - max(here, 0)
+    lacking = target - elsewhere - here + basket.fee_due(place.market)
+    shares = lacking.units.ceil_div(basket.offer(place).price.units)
+    basket.add_up_to(place, shares.round_up(step_at(basket, place)))
+    raised = elsewhere + max(basket.portions[place.market].proceeds(), 0)
+  }
+}
+
 pub fn sweep(take basket: Basket, sequence: [Place]) -> Basket {
   from basket
+  claim result.is_for(old basket.order, old basket.markets) and result.covers_fees()
 
-  for place in sequence { basket.add_up_to(place, max_shares) }
+  if basket.order.target() is some(target) {
+    sell_until(edit basket, sequence, target)
+  } else {
+    for place in sequence { basket.add_up_to(place, max_shares) }
+  }
 
+  basket.drop_losses()
   basket
 }
 
@@ -75,7 +105,7 @@ fn moved_to_front(sequence: [Place], is_moved: fn(Place) -> Bool) -> List<Place>
   sequence.filter(place => is_moved(place)) + sequence.filter(place => not is_moved(place))
 }
 
-// The best sequence so far, and what it buys.
+// The best sequence so far, and what it trades.
 type Leader { sequence: List<Place>, basket: Basket }
 
 fn Leader.consider(edit self, take sequence: List<Place>) {
@@ -83,16 +113,23 @@ fn Leader.consider(edit self, take sequence: List<Place>) {
   if basket.is_better_than(@basket) { self = Leader { sequence, basket } }
 }
 
-// Cheapest first can pay a fee for a handful of shares, or leave no room for a large whole offer.
+// Best price first can pay a fee for a handful of shares, or leave no room for a large whole offer.
 // So this tries each market last and first, and each whole offer first, and keeps what helps.
 pub fn improved_sweep(take empty: Basket) -> Basket {
-  claim result.is_for(old empty.order, old empty.markets)
+  claim result.is_for(old empty.order, old empty.markets) and result.covers_fees()
 
   by_price = open_offers(empty)
   var leader = Leader { sequence: by_price, basket: sweep(empty, by_price) }
   for market in 0..empty.markets.size {
     leader.consider(moved_to_front(leader.sequence, place => place.market != market))
     leader.consider(moved_to_front(leader.sequence, place => place.market == market))
+  }
+
+  // A large lot or whole bid can overshoot a target by far, so ever smaller ones are tried first.
+  var size = if leader.basket.reaches_target() { leader.basket.shares / 2 } else { 0 }
+  while size > 0 {
+    leader.consider(moved_to_front(by_price, place => step_at(empty, place) <= size))
+    size /= 2
   }
 
   for block in by_price {
@@ -105,9 +142,9 @@ pub fn improved_sweep(take empty: Basket) -> Basket {
 }
 
 // Several whole offers may fit an order together, though none of them helps alone. So this tries
-// every combination of the largest ones, and fills the rest of the order cheapest first.
+// every combination of the largest ones, and fills the rest of the order best price first.
 pub fn combined_sweep(take empty: Basket) -> Basket {
-  claim result.is_for(old empty.order, old empty.markets)
+  claim result.is_for(old empty.order, old empty.markets) and result.covers_fees()
 
   by_price = open_offers(empty)
   var blocks = by_price.filter(place => empty.offer(place).whole)
