@@ -160,9 +160,9 @@ test "a split that's called the best is, with large lots and odd prices too" (se
   expect not sweep(empty, open_offers(empty)).is_better_than(found.basket)
 }
 
-// Offers of any size, at any price, of which no more than eight are whole.
-fn random_book(edit rng: random.Rng) -> List<Book> {
-  var markets = List<Book>(), wholes_left = 8
+// Offers of any size, at any price, of which no more than `most_wholes` are whole.
+fn random_book(edit rng: random.Rng, most_wholes: Int = 8) -> List<Book> {
+  var markets = List<Book>(), wholes_left = most_wholes
   for _ in 0..1 + rng.below(4) {
     lot = [1, 1, 10][rng.below(3)]
     var offers = List<Offer>()
@@ -576,4 +576,79 @@ test "the largest sale doesn't overflow" {
 
   pennies = [offering([offer(100_000_000, 0.0001)])]
   expect large_sale(sale(100_000_000, target: 1_000_000_000_000), pennies) == (100_000_000, 10_000)
+}
+
+// With no work allowed, the search has only its sweeps. README gives these bounds.
+test "a large sale is off by less than the fees and one lot, or one of over eight whole bids" (
+  seed: u64,
+) {
+  var rng = random.new(seed)
+  markets = random_book(edit rng, most_wholes: [8, 16][rng.below(2)])
+  bids = markets.flat_map(market => market.offers.map(bid => (bid, market.lot)))
+  has_many_wholes = bids.count(((bid, _)) => bid.whole) > 8
+  var step = 0, step_value: Money = 0
+  for (bid, lot) in bids {
+    size = if bid.whole and has_many_wholes { bid.shares } else { lot }
+    step = max(step, size)
+    step_value = max(step_value, bid.price * size)
+  }
+
+  fees = markets.sum(market => market.fee)
+  shares = 1 + rng.below(bids.sum(((bid, _)) => bid.shares))
+  (_, most) = best_sale(sale(shares), markets)
+  near_most = Money.units(max(most.units - rng.below(400_000), 1))
+  for order in [
+    sale(shares),
+    sale(shares, near_most),
+    sale(shares, Money(1 + rng.below(15 * shares))),
+  ] {
+    rough = search(order, markets, max_work: 0).basket
+    expect_good_sale(rough)
+    if rough.reaches_target() {
+      // No bid is below 10.
+      expect rough.shares - best_sale(order, markets).0 < step + fees.units.ceil_div(100_000)
+    } else {
+      expect most - rough.proceeds() < step_value + fees
+    }
+  }
+}
+
+// Like `full_books`, but the prices fall from 10, so that the highest `wholes` on each are whole.
+fn full_bids(smallest: Int, wholes: Int, fee: Money = 1) -> List<Book> {
+  full_books(smallest, wholes).map(book => {
+    offering(book.offers.map(bid => Offer { ..bid, price: 20 - bid.price }), fee)
+  })
+}
+
+test "a large sale among 1,024 whole bids is quoted within a purchase's limit on work" {
+  markets = full_bids(smallest: 10_001, wholes: 64)
+  order = sale(5_000_000, target: each(none, 49_224_414.64, 1_000_000_000))
+  expect not search_within(60, order, markets).1
+  expect search(order, markets).basket.proceeds() >= 49_224_414.64
+}
+
+// The limits are those for purchases. With the top fee, many sweeps end by dropping their markets.
+test "no kind of full book takes a large sale past a purchase's limit on work" {
+  (wholes, million_steps) = each((0, 120), (1, 135), (60, 200), (64, 180))
+  fee: Money = each(1, 1_000_000)
+  markets = full_bids(smallest: each(1, 10_001), wholes, fee)
+  shares = each(20_000, 500_000, 100_000_000)
+  for order in [sale(shares), sale(shares, Money(9 * shares)), sale(shares, Money(11 * shares))] {
+    (sold, _) = search_within(million_steps, order, markets)
+    expect sold > 0 or fee == 1_000_000
+  }
+}
+
+test "a sale that counts as quick takes as little work as a quick purchase" {
+  markets = each([offering([offer(100_000_000, 2)])], full_bids(smallest: 1, wholes: 1))
+  has_target = each(true, false)
+  var shares = 100
+  loop {
+    order = if has_target { sale(100_000_000, Money(shares)) } else { sale(shares) }
+    if not is_quick(order, markets) { break }
+    expect search_within(4, order, markets).1
+    shares += shares / 5
+  }
+
+  expect shares > 100
 }

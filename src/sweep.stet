@@ -1,6 +1,6 @@
 // Quick plans, which go through the offers in some sequence and take all that they can of each.
 import ./basket { Basket, Place }
-import ./market { Money, max_shares }
+import ./market { Money, Offer, max_shares }
 
 // Each whole offer that's tried in every combination doubles the number of sweeps.
 const max_combined = 8
@@ -63,27 +63,22 @@ pub fn open_offers(basket: Basket) -> List<Place> {
   places
 }
 
-// The fewest shares that can be traded with an offer.
-fn step_at(basket: Basket, place: Place) -> Size {
-  offer = basket.offer(place)
-  if offer.whole { offer.shares } else { basket.markets[place.market].lot }
-}
-
 // Stops at the first lot or whole bid that raises the target. A market that hasn't covered its fee
 // would be dropped, so it counts for nothing.
 fn sell_until(edit basket: Basket, sequence: [Place], target: Money) {
   claim basket.is_for(old basket.order, old basket.markets)
 
-  var raised = basket.portions.sum(portion => max(portion.proceeds(), 0))
+  var lacking = target - basket.proceeds()
   for place in sequence {
-    if raised >= target { return }
+    if lacking <= 0 { return }
 
-    here = basket.portions[place.market].proceeds()
-    elsewhere = raised - max(here, 0)
-    lacking = target - elsewhere - here + basket.fee_due(place.market)
-    shares = lacking.units.ceil_div(basket.offer(place).price.units)
-    basket.add_up_to(place, shares.round_up(step_at(basket, place)))
-    raised = elsewhere + max(basket.portions[place.market].proceeds(), 0)
+    market = basket.markets[place.market]
+    Offer { price, shares, whole } = market.offers[place.offer]
+    needed = lacking + max(market.fee - basket.portions[place.market].subtotal, 0)
+    wanted = if whole { shares } else { needed.units.ceil_div(price.units).round_up(market.lot) }
+    had = basket.shares
+    basket.add_up_to(place, wanted)
+    lacking = min(lacking, needed - price * (basket.shares - had))
   }
 }
 
@@ -113,6 +108,20 @@ fn Leader.consider(edit self, take sequence: List<Place>) {
   if basket.is_better_than(@basket) { self = Leader { sequence, basket } }
 }
 
+// The fewest shares that can be traded with an offer.
+fn step_at(basket: Basket, place: Place) -> Size {
+  offer = basket.offer(place)
+  if offer.whole { offer.shares } else { basket.markets[place.market].lot }
+}
+
+// Whether it's worth a sweep to try this whole offer first. A sale's dropped markets would
+// otherwise have all of their bids tried again, only to be dropped again.
+fn could_help(basket: Basket, block: Place) -> Bool {
+  Offer { price, shares, .. } = basket.offer(block)
+  basket.taken(block) == 0
+    and (not basket.order.is_sale() or price * shares > basket.fee_due(block.market))
+}
+
 // Best price first can pay a fee for a handful of shares, or leave no room for a large whole offer.
 // So this tries each market last and first, and each whole offer first, and keeps what helps.
 pub fn improved_sweep(take empty: Basket) -> Basket {
@@ -133,7 +142,7 @@ pub fn improved_sweep(take empty: Basket) -> Basket {
   }
 
   for block in by_price {
-    if empty.offer(block).whole and leader.basket.taken(block) == 0 {
+    if empty.offer(block).whole and could_help(leader.basket, block) {
       leader.consider(moved_to_front(leader.sequence, place => place == block))
     }
   }
