@@ -2,12 +2,11 @@
 // every rule of the order and the markets. So a search may choose badly, but never illegally.
 //
 // A sale trades with bids just as a purchase does with offers, so here "offer" means either.
-import json { Json }
 import ./market { Money, Offer, Book }
 import ./order { Order }
 
 // The shares that are taken from one offer, which is given by its position in the snapshot.
-pub data Fill is Json { offer: Size, price: Money, shares: Size }
+pub data Fill { offer: Size, price: Money, shares: Size }
 
 // Whether the investor and the market would both make this trade.
 pub spec fn is_allowed(fill: Fill, market: Book, order: Order) -> Bool {

@@ -1,9 +1,13 @@
-// A basket as the investor sees it.
+// A basket as the investor sees it. A purchase has a `cost` and each trade's `offer`, where a sale
+// has `proceeds` and each trade's `bid`.
 import json { Json }
 import time { Timestamp }
 import ./basket { Basket, Fill, Portion, is_allowed, is_allowed_portion }
 import ./market { Money, Name, Book }
 import ./order { Order }
+
+// The shares that go to one offer or bid, which is given by its position in the snapshot.
+pub data Trade is Json { offer: Size?, bid: Size?, price: Money, shares: Size }
 
 // The part of an order that goes to one market.
 pub data Leg is Json {
@@ -11,66 +15,105 @@ pub data Leg is Json {
   as_of: Timestamp,
   shares: Size,
   fee: Money,
-  cost: Money,  // with the fee
-  fills: List<Fill>,
+  cost: Money?,      // with the fee
+  proceeds: Money?,  // less the fee
+  fills: List<Trade>,
 }
 
 pub data Quote is Json {
   shares: Size,
-  cost: Money,  // with fees
+  cost: Money?,      // with fees
+  proceeds: Money?,  // less fees
   fees: Money,
-  average_price: Money?,   // with fees, and none if nothing is bought
-  unfilled_shares: Size?,  // only for a quantity
+  average_price: Money?,   // after fees, and none if nothing is traded
+  unfilled_shares: Size?,  // only for a quantity with no target
   unspent_budget: Money?,  // only for a budget
+  shortfall: Money?,       // only for a target
   split: List<Leg>,
 }
 
-// The leg buys something, takes from no offer twice, makes only allowed trades, and adds up.
+// Of two members, the first is there only for a purchase, and the second only for a sale.
+spec fn fit_side(has_purchase_member: Bool, has_sale_member: Bool, order: Order) -> Bool {
+  is_sale = order.goal is :sale(_, _)
+  has_sale_member == is_sale and has_purchase_member != is_sale
+}
+
+spec fn Trade.fill(self) -> Fill {
+  Fill { offer: @offer else @bid else 0, price: @price, shares: @shares }
+}
+
+// These are as in `Order.cost_of`, so a sale's is minus its proceeds.
+spec fn Leg.net_cost(self) -> Int { (@cost else 0).units - (@proceeds else 0).units }
+pub spec fn Quote.net_cost(self) -> Int { (@cost else 0).units - (@proceeds else 0).units }
+
+// The leg trades something, with no offer or bid twice, makes only allowed trades, and adds up. A
+// sale's leg brings in more than its fee.
 pub spec fn is_true_leg(leg: Leg, market: Book, order: Order) -> Bool {
+  value = leg.fills.sum(trade => trade.price.units * trade.shares)
   leg.market == market.market
     and leg.as_of == market.as_of
     and leg.fee == market.fee
     and leg.shares > 0
-    and leg.shares == leg.fills.sum(fill => fill.shares)
-    and leg.cost.units == leg.fee.units + leg.fills.sum(fill => fill.price.units * fill.shares)
-    and (every fill in leg.fills { is_allowed(fill, market, order) })
+    and leg.shares == leg.fills.sum(trade => trade.shares)
+    and fit_side(leg.cost is not none, leg.proceeds is not none, order)
+    and (leg.cost is not some(cost) or cost.units == value + leg.fee.units)
+    and (leg.proceeds is not some(proceeds) or 0 < proceeds.units == value - leg.fee.units)
+    and (every trade in leg.fills {
+      fit_side(trade.offer is not none, trade.bid is not none, order)
+        and is_allowed(trade.fill(), market, order)
+    })
     and every i in 0..leg.fills.size {
-      every j in 0..i { leg.fills[j].offer < leg.fills[i].offer }
+      every j in 0..i { leg.fills[j].fill().offer < leg.fills[i].fill().offer }
     }
 }
 
 // The totals are those of the legs, and no market has two legs.
 pub spec fn adds_up(quote: Quote) -> Bool {
   quote.shares == quote.split.sum(leg => leg.shares)
-    and quote.cost.units == quote.split.sum(leg => leg.cost.units)
+    and quote.net_cost() == quote.split.sum(leg => leg.net_cost())
     and quote.fees.units == quote.split.sum(leg => leg.fee.units)
     and every i in 0..quote.split.size {
       every j in 0..i { quote.split[j].market != quote.split[i].market }
     }
 }
 
-// What's filled and what's left make up the order, and what's left is never negative.
+// What's filled and what's left make up the order, and what's left is never negative. Only a target
+// may be exceeded.
 pub spec fn accounts_for(quote: Quote, order: Order) -> Bool {
   match order.goal {
-    :quantity(quantity) => quote.unspent_budget is none
+    :quantity(quantity) | :sale(quantity, none) => quote.unspent_budget is none
+      and quote.shortfall is none
       and quote.unfilled_shares is some(left)
       and quote.shares + left == quantity
     :budget(budget) => quote.unfilled_shares is none
-      and quote.cost <= budget
+      and quote.shortfall is none
+      and quote.cost is some(cost)
+      and cost <= budget
       and quote.unspent_budget is some(left)
-      and quote.cost.units + left.units == budget.units
-    :sale(_, _) => false
+      and cost.units + left.units == budget.units
+    :sale(quantity, some(target)) => quote.unfilled_shares is none
+      and quote.unspent_budget is none
+      and quote.shares <= quantity
+      and quote.proceeds is some(proceeds)
+      and quote.shortfall is some(left)
+      and left.units == max(target.units - proceeds.units, 0)
   }
 }
 
-// The average is rounded up, by less than its last digit, so it never looks better than it is.
+// The average is rounded by less than its last digit, up for a purchase and down for a sale, so it
+// never looks better than it is.
 pub spec fn has_true_average(quote: Quote) -> Bool {
   average = quote.average_price else return quote.shares == 0
-  (average.units - 1) * quote.shares < quote.cost.units <= average.units * quote.shares
+  if quote.proceeds is some(proceeds) {
+    average.units * quote.shares <= proceeds.units < (average.units + 1) * quote.shares
+  } else {
+    (average.units - 1) * quote.shares < quote.net_cost() <= average.units * quote.shares
+  }
 }
 
 pub spec fn is_true_quote(quote: Quote, order: Order, markets: [Book]) -> Bool {
-  adds_up(quote)
+  fit_side(quote.cost is not none, quote.proceeds is not none, order)
+    and adds_up(quote)
     and accounts_for(quote, order)
     and has_true_average(quote)
     and every leg in quote.split {
@@ -78,11 +121,11 @@ pub spec fn is_true_quote(quote: Quote, order: Order, markets: [Book]) -> Bool {
     }
 }
 
-// A basket can hold any legal split, so this says that none has more shares, or as many for less.
+// A basket can hold any legal split, so this says that none is better.
 pub spec fn is_best_quote(quote: Quote, order: Order, markets: [Book]) -> Bool {
   every rival: Basket {
     if rival.is_for(order, markets) {
-      rival.shares < quote.shares or (rival.shares == quote.shares and rival.cost >= quote.cost)
+      order.is_as_good(quote.shares, quote.net_cost(), rival.shares, rival.cost.units)
     }
   }
 }
@@ -93,27 +136,38 @@ pub spec fn are_different(markets: [Book]) -> Bool {
   }
 }
 
-fn Leg.new(portion: Portion, market: Book) -> Leg {
-  claim every order: Order {
-    if portion.shares > 0 and is_allowed_portion(portion, market, order) {
-      is_true_leg(result, market, order)
-    }
+fn Trade.new(fill: Fill, is_sale: Bool) -> Trade {
+  Trade {
+    offer: if is_sale { none } else { fill.offer },
+    bid: if is_sale { fill.offer } else { none },
+    price: fill.price,
+    shares: fill.shares,
+  }
+}
+
+fn Leg.new(portion: Portion, market: Book, order: Order) -> Leg {
+  claim if portion.shares > 0
+      and is_allowed_portion(portion, market, order)
+      and (not order.is_sale() or portion.subtotal > portion.fee) {
+    is_true_leg(result, market, order)
   }
 
+  is_sale = order.is_sale()
   Leg {
     market: market.market,
     as_of: market.as_of,
     shares: portion.shares,
     fee: portion.fee,
-    cost: portion.subtotal + portion.fee,
-    fills: portion.fills.filter(fill => fill.shares > 0),
+    cost: if is_sale { none } else { portion.subtotal + portion.fee },
+    proceeds: if is_sale { portion.proceeds() } else { none },
+    fills: portion.fills.filter(fill => fill.shares > 0).map(fill => Trade(fill, is_sale)),
   }
 }
 
 fn legs_of(basket: Basket) -> List<Leg> {
-  proved require are_different(basket.markets)
+  proved require are_different(basket.markets) and basket.covers_fees()
   claim result.sum(leg => leg.shares) == basket.shares
-  claim result.sum(leg => leg.cost.units) == basket.cost.units
+  claim result.sum(leg => leg.net_cost()) == basket.cost.units
   claim every leg in result {
     any market in basket.markets { is_true_leg(leg, market, basket.order) }
   }
@@ -126,8 +180,8 @@ fn legs_of(basket: Basket) -> List<Leg> {
   var legs = List<Leg>()
   for at, portion in portions {
     invariant legs.sum(leg => leg.shares) == portions[..at].sum(done => done.shares)
-    invariant legs.sum(leg => leg.cost.units)
-      == portions[..at].sum(done => done.subtotal.units + done.fee.units)
+    invariant legs.sum(leg => leg.net_cost())
+      == portions[..at].sum(done => order.cost_of(done.subtotal.units) + done.fee.units)
     invariant every leg in legs {
       any done in 0..at { is_true_leg(leg, markets[done], order) }
     }
@@ -136,26 +190,37 @@ fn legs_of(basket: Basket) -> List<Leg> {
       every j in 0..i { legs[j].market != legs[i].market }
     }
 
-    if portion.shares > 0 { legs.push(Leg(portion, markets[at])) }
+    if portion.shares > 0 { legs.push(Leg(portion, markets[at], order)) }
   }
 
   legs
 }
 
 pub fn Quote.new(basket: Basket) -> Quote {
-  proved require are_different(basket.markets)
+  proved require are_different(basket.markets) and basket.covers_fees()
   claim is_true_quote(result, basket.order, basket.markets)
-  claim result.shares == basket.shares and result.cost == basket.cost
+  claim result.shares == basket.shares and result.net_cost() == basket.cost.units
 
   split = legs_of(basket)
   Basket { shares, cost, order, .. } = basket
+  proceeds = basket.proceeds()
+  is_sale = order.is_sale()
   Quote {
     shares,
-    cost,
+    cost: if is_sale { none } else { cost },
+    proceeds: if is_sale { proceeds } else { none },
     fees: split.sum(leg => leg.fee),
-    average_price: if shares > 0 { Money.units(cost.units.ceil_div(shares)) } else { none },
-    unfilled_shares: if order.goal is :quantity(quantity) { quantity - shares } else { none },
+    average_price: if shares == 0 {
+      none
+    } else {
+      Money.units(if is_sale { proceeds.units / shares } else { cost.units.ceil_div(shares) })
+    },
+    unfilled_shares: match order.goal {
+      :quantity(quantity) | :sale(quantity, none) => quantity - shares
+      :budget(_) | :sale(_, some(_)) => none
+    },
     unspent_budget: if order.goal is :budget(budget) { budget - cost } else { none },
+    shortfall: if order.target() is some(target) { max(target - proceeds, 0) } else { none },
     split,
   }
 }

@@ -1,6 +1,6 @@
 import ./basket { Place }
 import ./market { max_shares }
-import ./samples { budget, offer, offering, quantity }
+import ./samples { budget, offer, offering, quantity, sale }
 
 // Quotes the order, if it takes all that it can of the offers at these places.
 fn quote_of(order: Order, places: [(Size, Size)]) -> Quote {
@@ -30,4 +30,23 @@ test "the average price includes fees, and is rounded up" {
 test "an empty quote has no average price" {
   expect json.encode(quote_of(budget(40), []))
     == `{"shares":0,"cost":0.0000,"fees":0.0000,"unspent_budget":40.0000,"split":[]}`
+}
+
+test "a sale's quote has proceeds and bids" {
+  expect json.encode(quote_of(sale(3), [(1, 1)]))
+    == `{"shares":2,"proceeds":19.0000,"fees":1.0000,"average_price":9.5000,"unfilled_shares":1,`
+      + `"split":[{"market":"WEST","as_of":"1970-01-01T00:00:00Z","shares":2,"fee":1.0000,`
+      + `"proceeds":19.0000,"fills":[{"bid":1,"price":10.0000,"shares":2}]}]}`
+}
+
+test "a sale's average price is after fees, and is rounded down" {
+  quote = quote_of(sale(3), [(1, 0)])
+  expect quote.proceeds == 32 and quote.average_price == 10.6666
+}
+
+test "a sale with a target has a shortfall, which is never negative" {
+  expect quote_of(sale(3, target: 32.0001), [(1, 0)]).shortfall == 0.0001
+  expect quote_of(sale(3, target: each(32, 31)), [(1, 0)]).shortfall == 0
+  expect json.encode(quote_of(sale(3, target: 40), []))
+    == `{"shares":0,"proceeds":0.0000,"fees":0.0000,"shortfall":40.0000,"split":[]}`
 }
