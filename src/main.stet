@@ -1,4 +1,4 @@
-// A UDP server that previews what a stock order would cost. README.md describes its protocol.
+// A UDP server that previews a stock purchase or sale. README.md describes its protocol.
 import cli
 import io
 import net
@@ -14,11 +14,12 @@ import ./preview
 // Anyone who sees one signed snapshot can guess at the key for as long as they like.
 const min_key_size = 16
 
-// Previews what a stock order would cost across several markets. FEED_KEY is the feed's key.
+// Previews what a stock order would cost or raise across several markets. FEED_KEY is the feed's
+// key.
 data Options is cli.Cli {
   listen: net.Address,   // where apps ask for previews
   feed: net.Address,     // where the feed sends snapshots
-  market: Markets,       // a market to buy on; give it once for each
+  market: Markets,       // a market to trade on; give it once for each
   max_age: MaxAge = 5s,  // the age after which a snapshot is stale
 }
 

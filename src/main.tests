@@ -313,6 +313,174 @@ test "a request with a limit member gets a quote that keeps to that price, or no
   })
 }
 
+const east_offers = `"fee":1,"lot":1,"offers":[{"price":10.2,"shares":30}]`
+
+// Runs a server with three markets, of which NORTH says nothing about buyers.
+fn with_bids(scenario: fn()) {
+  east_bids = `,"bids":[{"price":10,"shares":30},{"price":9.5,"shares":500}]`
+  west = `"fee":2.5,"lot":100,"offers":[],"bids":[{"price":9.9,"shares":200,"whole":true}]`
+  north = `"fee":0,"lot":1,"offers":[{"price":10.3,"shares":100}]`
+  with_server(options: "--market NORTH", () => {
+    expect status_of(publish(snapshot("EAST", east_offers + east_bids))) == "stored"
+    expect status_of(publish(snapshot("WEST", west))) == "stored"
+    expect status_of(publish(snapshot("NORTH", north))) == "stored"
+    scenario()
+  })
+}
+
+// Returns the reply with each leg's time left blank.
+fn sell(terms: Str, client: Str = "app") -> Text {
+  reply = ask(`"side":"sell",` + terms, client)
+  var blanked = copy reply
+  for leg in json.parse(reply).at("quote").at("split").items() {
+    blanked = blanked.replace(leg.at("as_of").text(), "")
+  }
+
+  blanked
+}
+
+const sale_split = `"split":[`
+  + `{"market":"EAST","as_of":"","shares":50,"fee":1.0000,"proceeds":489.0000,`
+  + `"fills":[{"bid":0,"price":10.0000,"shares":30},{"bid":1,"price":9.5000,"shares":20}]},`
+  + `{"market":"WEST","as_of":"","shares":200,"fee":2.5000,"proceeds":1977.5000,`
+  + `"fills":[{"bid":0,"price":9.9000,"shares":200}]}]`
+
+test "a sale is split across the markets that have bids, and a purchase still uses them all" {
+  with_bids(() => {
+    expect sell(`"quantity":250`)
+      == `{"status":"ok","id":"r1","quote":{"shares":250,"proceeds":2466.5000,"fees":3.5000,`
+        + `"average_price":9.8660,"unfilled_shares":0,`
+        + sale_split
+        + `},"is_best":true,"stale":["NORTH"]}`
+    expect sell(`"quantity":250,"budget":null`) == sell(`"quantity":250`)
+
+    purchase = ask(`"quantity":50`)
+    expect purchase.contains(`"shares":50,"cost":513.0000,`) and purchase.ends_with(`"stale":[]}`)
+    expect ask(`"side":"buy","quantity":50`) == purchase
+  })
+}
+
+test "a sale keeps to its limit" {
+  with_bids(() => {
+    expect sell(`"quantity":250,"limit":9.9`).contains(
+      `"shares":230,"proceeds":2276.5000,"fees":3.5000,"average_price":9.8978,"unfilled_shares":20,`
+    )
+    expect sell(`"quantity":250,"limit":10.01`).contains(
+      `{"shares":0,"proceeds":0.0000,"fees":0.0000,"unfilled_shares":250,"split":[]},"is_best":true`
+    )
+  })
+}
+
+test "a target is raised with the fewest shares, or else the sale says what it falls short by" {
+  (terms, totals, shortfall, markets) = each(
+    (`"quantity":250,"target":1000`, `104,"proceeds":1002.0000`, "0.0000", "EAST"),
+    (`"quantity":250,"target":1002`, `104,"proceeds":1002.0000`, "0.0000", "EAST"),
+    (`"quantity":250,"target":1002.0001`, `105,"proceeds":1011.5000`, "0.0000", "EAST"),
+    (`"quantity":250,"target":1950`, `200,"proceeds":1977.5000`, "0.0000", "WEST"),
+    (`"quantity":250,"target":3000`, `250,"proceeds":2466.5000`, "533.5000", "EAST WEST"),
+    (`"quantity":199,"target":1950`, `199,"proceeds":1904.5000`, "45.5000", "EAST"),
+  )
+  with_bids(() => {
+    reply = sell(terms)
+    expect reply.contains(`"quote":{"shares":` + totals) and reply.contains(`"is_best":true`)
+    expect reply.contains("\"shortfall\":{shortfall},") and not reply.contains("unfilled_shares")
+    expect markets != "EAST WEST" or reply.contains(sale_split)
+    parsed = json.parse(reply)
+    used = parsed.at("quote").at("split").items().map(leg => leg.at("market").text())
+    expect used.join(" ") == markets
+  })
+}
+
+test "a request whose members don't suit its side is refused, and the member is named" {
+  (terms, member) = each(
+    (`"side":"short","quantity":5`, "side"),
+    (`"side":null,"quantity":5`, "side"),
+    (`"side":"SELL","quantity":5`, "side"),
+    (`"side":1,"quantity":5`, "side"),
+    (`"side":{"sell":null},"quantity":5`, "side"),
+    (`"side":{"sell":[]},"quantity":5`, "side"),
+    (`"side":"sell","target":100`, "quantity"),
+    (`"side":"sell","quantity":null`, "quantity"),
+    (`"side":"sell","quantity":5,"budget":100`, "budget"),
+    (`"side":"sell","budget":100`, "budget"),
+    (`"side":"sell","quantity":5,"target":null`, "target"),
+    (`"side":"sell","quantity":5,"target":0`, "target"),
+    (`"side":"sell","quantity":5,"target":1000000000000.0001`, "target"),
+    (`"quantity":5,"target":100`, "target"),
+    (`"side":"buy","budget":5,"target":null`, "target"),
+    (`"side":"sell","quantity":5,"limit":null`, "limit"),
+  )
+  with_bids(() => {
+    reply = ask(terms)
+    expect reply.starts_with(`{"status":"invalid","id":"r1",`) and reply.contains(member)
+  })
+}
+
+test "a snapshot without bids is stale for a sale alone, and invalid bids change nothing" {
+  with_bids(() => {
+    before = sell(`"quantity":250`)
+    too_many = List.filled(65, `{"price":1,"shares":1}`).join(",")
+    for bids in [`,"bids":null`, ",\"bids\":[{too_many}]"] {
+      expect status_of(publish(snapshot("EAST", east_offers + bids))) == "invalid"
+      expect sell(`"quantity":250`) == before
+    }
+
+    expect status_of(publish(snapshot("EAST", east_offers))) == "stored"
+    reply = sell(`"quantity":250`)
+    expect reply.contains(`"quote":{"shares":200,"proceeds":1977.5000,`)
+    expect reply.ends_with(`"is_best":true,"stale":["EAST","NORTH"]}`)
+    expect ask(`"quantity":50`).contains(`"shares":50,"cost":513.0000,`)
+
+    expect status_of(publish(snapshot("EAST", east_offers + `,"bids":[]`))) == "stored"
+    expect sell(`"quantity":250`) == reply.replace(`"EAST","NORTH"`, `"NORTH"`)
+  })
+}
+
+test "a sale leaves out a market that has fallen silent" {
+  with_bids(() => {
+    wait(5s)
+    reply = sell(`"quantity":250`)
+    expect reply.contains(`"split":[]`) and reply.ends_with(`"stale":["EAST","WEST","NORTH"]}`)
+  })
+}
+
+test "a sale's average is rounded down, and the largest sale is exact" {
+  with_server(() => {
+    _ = publish(snapshot("EAST", no_offers + `,"bids":[{"price":1,"shares":500}]`))
+    west = `"fee":9.95,"lot":1,"offers":[],"bids":[{"price":0.995,"shares":500}]`
+    _ = publish(snapshot("WEST", west))
+    expect sell(`"quantity":511`)
+      .contains(`"shares":511,"proceeds":500.9950,"fees":9.9500,"average_price":0.9804,`)
+
+    top = `"fee":1000000,"lot":1,"offers":[],"bids":[{"price":2000000,"shares":100000000}]`
+    _ = publish(snapshot("EAST", top))
+    _ = publish(snapshot("WEST", no_offers))
+    reply = sell(`"quantity":100000000`)
+    expect reply.contains(`"proceeds":199999999000000.0000,`)
+    expect reply.contains(`"average_price":1999999.9900,`)
+  })
+}
+
+test "when a snapshot races buyers and sellers, each sees one snapshot's fee and its own side" {
+  with_bids(() => {
+    terms = `"fee":3,"lot":1,"offers":[{"price":7,"shares":9}],"bids":[{"price":20,"shares":9}]`
+    newer = signed(snapshot("EAST", terms))
+    replies = simulate(only: [], () => tasks.map_index(5, i => match i {
+      0 => send("feed", feed_port, newer)
+      1 | 2 => sell(`"quantity":1`, "app-{i}")
+      else => ask(`"quantity":1,"limit":10.2`, "app-{i}")
+    }))
+
+    for reply in replies[1..3] {
+      expect ["9.0", "17.0"].any(cash => reply.contains("\"proceeds\":{cash}000,\"fees\""))
+    }
+
+    for reply in replies[3..] {
+      expect ["11.2", "10.0"].any(cash => reply.contains("\"cost\":{cash}000,\"fees\""))
+    }
+  })
+}
+
 test "a short request is told how much padding its reply needs" {
   with_server(() => {
     publish_both()

@@ -45,6 +45,7 @@ pub Snapshot is Json { null_is_none = false }
 
 // What the investor does.
 pub type Side = buy | sell
+pub Side is Json
 
 // The side of a snapshot that an order trades with. For a sale, `offers` holds the bids.
 pub data Book {

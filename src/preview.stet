@@ -4,8 +4,8 @@ import json { Json }
 import shared_state
 import tasks
 import ./board { Board, SharedBoard, View }
-import ./market { Name, Price, Shares }
-import ./order { Budget, Order }
+import ./market { Name, Price, Shares, Side }
+import ./order { Budget, Goal, Order }
 import ./quote { Quote, is_best_quote, is_true_quote }
 import ./search { is_quick, search }
 
@@ -23,9 +23,13 @@ data Request is Json {
   type: Kind,
   id: RequestId,
   symbol: Name,
+  side: Side = :buy,
   quantity: Shares?,
   budget: Budget?,
-  limit: Price??,  // none if it's left out, and some(none) if it's null
+
+  // These are none if they're left out, and some(none) if they're null.
+  target: Budget??,
+  limit: Price??,
 }
 
 data Preview is Json { id: RequestId, quote: Quote, is_best: Bool, stale: List<Name> }
@@ -42,16 +46,42 @@ fn Request.order(self) -> Order fails Invalid {
     fail Invalid { id: @id, message: "limit can't be null: leave it out for no limit" }
   }
 
-  limit = @limit else none
+  goal = match @side {
+    :buy => @purchase_goal()
+    :sell => @sale_goal()
+  }
+
+  Order { goal, limit: @limit else none }
+}
+
+fn Request.purchase_goal(self) -> Goal fails Invalid {
+  if @target is not none {
+    fail Invalid { id: @id, message: "only a sale can have a target" }
+  }
+
   match (@quantity, @budget) {
-    (some(quantity), none) => Order { goal: :quantity(quantity), limit }
-    (none, some(budget)) => Order { goal: :budget(budget), limit }
+    (some(quantity), none) => :quantity(quantity)
+    (none, some(budget)) => :budget(budget)
     else => fail Invalid { id: @id, message: "give either a quantity or a budget" }
   }
 }
 
-// The order has the request's own quantity or budget, and its limit. It lacks a limit only if the
-// request has no such member.
+fn Request.sale_goal(self) -> Goal fails Invalid {
+  if @budget is not none {
+    fail Invalid { id: @id, message: "a sale has a quantity, and no budget" }
+  }
+
+  // A lost target would sell everything.
+  if @target is some(none) {
+    fail Invalid { id: @id, message: "target can't be null: leave it out for no target" }
+  }
+
+  quantity = @quantity else fail Invalid { id: @id, message: "a sale needs a quantity" }
+  :sale(quantity, @target else none)
+}
+
+// The order has the request's own side, quantity, budget, target and limit. It lacks a target or a
+// limit only if the request has no such member.
 spec fn Request.asks_for(self, order: Order) -> Bool {
   keeps_limit = if order.limit is some(price) {
     @limit == some(some(price))
@@ -59,10 +89,23 @@ spec fn Request.asks_for(self, order: Order) -> Bool {
     @limit is none
   }
 
-  keeps_limit and match order.goal {
-    :quantity(quantity) => @quantity == quantity and @budget is none
-    :budget(budget) => @budget == budget and @quantity is none
-    :sale(_, _) => false
+  keeps_target = if order.goal is :sale(_, some(cash)) {
+    @target == some(some(cash))
+  } else {
+    @target is none
+  }
+
+  keeps_limit and keeps_target and match order.goal {
+    :quantity(quantity) => @side == :buy and @quantity == quantity and @budget is none
+    :budget(budget) => @side == :buy and @budget == budget and @quantity is none
+    :sale(quantity, _) => @side == :sell and @quantity == quantity and @budget is none
+  }
+}
+
+spec fn Request.is_valid(self) -> Bool {
+  @limit is not some(none) and match @side {
+    :buy => (@quantity is none) != (@budget is none) and @target is none
+    :sell => @quantity is not none and @budget is none and @target is not some(none)
   }
 }
 
@@ -83,25 +126,24 @@ fn Request.reply(self) -> Reply {
   // A quote is true to this request, and to the board as it stands when the clock is read.
   claim if result is :ok(preview) {
     preview.id == @id
-      and any Board.view(_, symbol, _, now) returned view {
+      and any Board.view(_, symbol, side, now) returned view {
         symbol == @symbol
+          and side == @side
           and Clock.now returned now
           and any order: Order { @asks_for(order) and preview.is_true(order, view) }
       }
   }
 
-  // Every request for just a quantity or just a budget gets a quote, unless its limit is null or
-  // it's a large one.
+  // Every valid request gets a quote, unless it's a large one.
   claim match result {
     :ok(_) => true
-    :invalid(invalid) =>
-      invalid.id == @id and (@limit is some(none) or (@quantity is none) == (@budget is none))
+    :invalid(invalid) => invalid.id == @id and not @is_valid()
     :busy(busy) => busy.id == @id and is_quick returned false
     :too_short(_) => false
   }
 
   order = @order() catch invalid { return :invalid(invalid) }
-  view = shared_state.read(SharedBoard, board => board.view(@symbol, :buy, Clock.now()))
+  view = shared_state.read(SharedBoard, board => board.view(@symbol, @side, Clock.now()))
   if is_quick(order, view.fresh) { return :ok(Preview(@id, order, view)) }
 
   // A long search waits for another thread, so that it holds up neither the feed nor small orders.
