@@ -5,9 +5,9 @@
 // A sale has the same table, since its cheapest way to a number of shares has the most proceeds.
 part proofs/pieces, proofs/rivals, proofs/table
 
-import ./basket { Basket, Fill, Place }
+import ./basket { Basket, Fill, Place, Portion }
 import ./market { max_shares }
-import ./order { Order }
+import ./order { Order, sale_surcharge }
 import ./sweep { are_open_offers, open_offers, charge_at }
 
 // The most cells to update for one table. Each takes about a nanosecond and a byte.
@@ -33,6 +33,11 @@ pub type Knapsack {
 // Nothing is bought yet, and `rival` is any legal split of the same order.
 spec fn is_rival(rival: Basket, empty: Basket) -> Bool {
   empty.is_empty() and rival.is_for(empty.order, empty.markets)
+}
+
+// A basket's cost as the table counts it.
+spec fn charged(basket: Basket) -> Int {
+  basket.cost.units + if basket.order.is_sale() { sale_surcharge * basket.shares } else { 0 }
 }
 
 // Returns a number of shares that no addition to the basket exceeds. For a budget, that's what it
@@ -126,6 +131,7 @@ pub fn Knapsack.new(basket: Basket, reach: Size) -> Knapsack {
   }
 
   proof costs_are_in_reach()
+  proof groups_match_all(groups, basket, reach)
   if groups.is_empty() { return Knapsack { groups, stride: 1, cells: 1 } }
   Knapsack { groups, stride, cells: reach / stride + 1 }
 }
@@ -169,7 +175,7 @@ fn Knapsack.add_group(self, edit costs: List<Int>, at: Size) -> Choices {
 // The pieces can make up this basket's shares for no more than it costs, within the table's reach.
 pub spec fn Knapsack.can_match(self, rival: Basket) -> Bool {
   rival.shares / @stride < @cells
-    and least(@groups, [], rival.shares) <= rival.cost.units < out_of_reach
+    and least(@groups, [], rival.shares) <= charged(rival) < out_of_reach
 }
 
 // What a cell's shares add to the basket's own cost, which has no surcharge.
@@ -179,6 +185,9 @@ fn Knapsack.cost_at(self, costs: [Int], cell: Size, order: Order) -> Int {
 
 // A purchase takes the most shares that it can pay for.
 fn Knapsack.cell_to_buy(self, costs: [Int], basket: Basket) -> Size {
+  proved require not basket.order.is_sale() and @is_table(costs)
+  claim result < costs.size and @is_best_cell(costs, result, basket)
+
   cash = if basket.order.goal is :budget(budget) {
     (budget - basket.cost).units
   } else {
@@ -192,18 +201,18 @@ fn Knapsack.cell_to_buy(self, costs: [Int], basket: Basket) -> Size {
 
 // A sale takes the fewest shares that reach its target, or else that have the most proceeds.
 fn Knapsack.cell_to_sell(self, costs: [Int], basket: Basket) -> Size {
-  target = basket.order.target()
-  var best = 0, most = basket.proceeds().units
-  for cell in 0..costs.size {
-    proceeds = basket.proceeds().units - @cost_at(costs, cell, basket.order)
-    if target is some(cash) and proceeds >= cash.units { return cell }
-    if proceeds > most {
-      best = cell
-      most = proceeds
-    }
-  }
+  proved require basket.order.is_sale() and @is_table(costs)
+  claim result < costs.size and @is_best_cell(costs, result, basket)
 
-  best
+  target = basket.order.target()
+  proceeds = List.filled_by(
+    costs.size,
+    cell => basket.proceeds().units - @cost_at(costs, cell, basket.order),
+  )
+  enough = proceeds.find_where(cash => target is some(wanted) and cash >= wanted.units)
+  cell = enough else proceeds.find_max_by(cash => cash) else panic("there's a cell for no shares")
+  proof sale_cell_wins(self, costs, basket, proceeds, cell)
+  cell
 }
 
 // Makes the best addition that's within reach. The basket has to be the one that this was prepared

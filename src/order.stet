@@ -1,6 +1,10 @@
 // What an investor asks to buy or sell.
 import ./market { Money, Price, Shares, max_price }
 
+// The search works with costs above zero, so it adds this to the cost of each share that's sold.
+// Among splits of the same number of shares, that doesn't change which is the best.
+pub const sale_surcharge = Money(max_price).units + 1
+
 pub type Budget = Money where 0 < it <= 1_000_000_000_000
 
 // A purchase has a quantity or a budget. A sale has a quantity, and may have cash to raise.
@@ -31,15 +35,13 @@ pub spec fn Order.is_within_limit(self, price: Money) -> Bool {
   }
 }
 
-// The search works with costs above zero, so it adds this to the cost of each share that's sold.
-// Among splits of the same number of shares, that doesn't change which is the best.
 pub fn Order.surcharge(self) -> Int {
-  if @is_sale() { Money(max_price).units + 1 } else { 0 }
+  if @is_sale() { sale_surcharge } else { 0 }
 }
 
 // What the search charges for a share at this price. It's least for the best offer or bid.
 pub fn Order.charge(self, price: Price) -> Int {
-  if @is_sale() { @surcharge() - price.units } else { price.units }
+  if @is_sale() { sale_surcharge - price.units } else { price.units }
 }
 
 // What shares of this value cost the investor, in Money's smallest unit. A seller is paid for them.

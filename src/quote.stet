@@ -130,6 +130,22 @@ pub spec fn is_best_quote(quote: Quote, order: Order, markets: [Book]) -> Bool {
   }
 }
 
+// A seller is never shown shares going for nothing. If the sale is called the best, they're never
+// told to sell more than they have to, or that they're short when they needn't be.
+pub proof fn sale_does_no_harm(quote: Quote, order: Order, markets: [Book]) {
+  require order.is_sale(), is_true_quote(quote, order, markets)
+  claim quote.proceeds is some(cash) and if quote.shares > 0 { cash > 0 } else { cash == 0 }
+  claim every rival: Basket {
+    if is_best_quote(quote, order, markets) and rival.is_for(order, markets) {
+      if rival.reaches_target() {
+        quote.shortfall == 0 and quote.shares <= rival.shares
+      } else {
+        quote.proceeds is some(cash) and cash >= rival.proceeds()
+      }
+    }
+  }
+}
+
 pub spec fn are_different(markets: [Book]) -> Bool {
   every i in 0..markets.size {
     every j in 0..i { markets[j].market != markets[i].market }

@@ -251,7 +251,9 @@ spec fn matches_all(groups: [Group], empty: Basket, reach: Int, count: Int) -> B
     if is_rival(rival, empty) and rival.shares <= reach {
       0 <= count <= rival.portions.size
         and least(groups, [], rival.portions[..count].sum(portion => portion.shares))
-          <= rival.portions[..count].sum(portion => portion.subtotal.units + portion.fee.units)
+          <= rival.portions[..count].sum(
+            portion => paid_on(portion, rival.order) + portion.fee.units
+          )
     }
   }
 }
@@ -295,30 +297,43 @@ proof fn market_is_cut(
   prove every rival: Basket {
     if is_rival(rival, empty) and rival.shares <= reach {
       least(now, [], rival.portions[..market + 1].sum(portion => portion.shares))
-        <= rival.portions[..market + 1].sum(portion => portion.subtotal.units + portion.fee.units)
+        <= rival.portions[..market + 1].sum(
+          portion => paid_on(portion, rival.order) + portion.fee.units
+        )
     }
   } by {
     market_adds_up(rival, empty, places, market)
     own = rival.portions[market]
     prove every fill in own.fills { fill.price.units * fill.shares >= 0 }
     earlier = rival.portions[..market].sum(portion => portion.shares)
-    least_with_pieces(groups, earlier, group.pieces, own.shares, own.subtotal.units)
+    least_with_pieces(groups, earlier, group.pieces, own.shares, paid_on(own, rival.order))
+  }
+}
+
+proof fn groups_match_all(groups: [Group], empty: Basket, reach: Int) {
+  require matches_all(groups, empty, reach, empty.markets.size)
+  claim every rival: Basket {
+    if is_rival(rival, empty) and rival.shares <= reach {
+      least(groups, [], rival.shares) <= charged(rival)
+    }
+  } by {
+    charges_add_up(rival)
   }
 }
 
 // A share costs at most the top price and the top fee.
 proof fn costs_are_in_reach() {
-  claim every rival: Basket { rival.cost.units < out_of_reach } by {
+  claim every rival: Basket { charged(rival) < out_of_reach } by {
     prove every portion in rival.portions {
-      portion.subtotal.units + portion.fee.units <= 30_000_000_000 * portion.shares
+      paid_on(portion, rival.order) + portion.fee.units <= 30_000_000_001 * portion.shares
     } by {
       prove every fill in portion.fills {
-        fill.price.units * fill.shares <= 20_000_000_000 * fill.shares
+        0 <= fill.price.units * fill.shares <= 20_000_000_000 * fill.shares
       }
 
-      prove portion.subtotal.units <= 20_000_000_000 * portion.shares
+      prove 0 <= portion.subtotal.units <= 20_000_000_000 * portion.shares
     }
 
-    prove rival.cost.units <= 30_000_000_000 * rival.shares
+    prove charged(rival) <= 30_000_000_001 * rival.shares
   }
 }

@@ -1,5 +1,6 @@
 // A rival is any legal split of the same order. These lemmas add one up offer by offer, in the
-// sequence in which the search goes through them.
+// sequence in which the search goes through them. They speak of buying, and their prices and costs
+// include the order's surcharge, which makes the highest bid the cheapest.
 part of knapsack
 
 spec fn fill_at(rival: Basket, place: Place) -> Fill? {
@@ -14,9 +15,18 @@ spec fn held(rival: Basket, place: Place) -> Int {
   fill.shares
 }
 
+// What the table counts for shares of this value, before fees.
+spec fn charge_for(order: Order, shares: Int, value: Int) -> Int {
+  if order.is_sale() { sale_surcharge * shares - value } else { value }
+}
+
+spec fn paid_on(portion: Portion, order: Order) -> Int {
+  charge_for(order, portion.shares, portion.subtotal.units)
+}
+
 spec fn paid(rival: Basket, place: Place) -> Int {
   fill = fill_at(rival, place) else return 0
-  fill.price.units * fill.shares
+  charge_for(rival.order, fill.shares, fill.price.units * fill.shares)
 }
 
 spec fn held_in(rival: Basket, places: [Place]) -> Int { places.sum(place => held(rival, place)) }
@@ -65,7 +75,7 @@ spec fn on_market(places: [Place], market: Int) -> [Place] {
 proof fn market_adds_up(rival: Basket, empty: Basket, places: [Place], market: Int) {
   require is_rival(rival, empty), are_open_offers(places, empty), 0 <= market < rival.portions.size
   claim held_in(rival, on_market(places, market)) == rival.portions[market].shares
-  claim paid_in(rival, on_market(places, market)) == rival.portions[market].subtotal.units
+  claim paid_in(rival, on_market(places, market)) == paid_on(rival.portions[market], rival.order)
 
   here = on_market(places, market)
   fills = rival.portions[market].fills
@@ -79,7 +89,7 @@ proof fn market_adds_up(rival: Basket, empty: Basket, places: [Place], market: I
   shares = fills.map(fill => fill.shares)
   sum_by_offer(here, shares)
   sum_same(here, place => held(rival, place), place => shares.get(place.offer) else 0)
-  costs = fills.map(fill => fill.price.units * fill.shares)
+  costs = fills.map(fill => charge_for(rival.order, fill.shares, fill.price.units * fill.shares))
   sum_by_offer(here, costs)
   sum_same(here, place => paid(rival, place), place => costs.get(place.offer) else 0)
 }
@@ -96,7 +106,8 @@ proof fn markets_add_up(rival: Basket, empty: Basket, places: [Place], count: In
 
   spec done = places.filter(place => place.market < count)
   claim held_in(rival, done) == rival.portions[..count].sum(portion => portion.shares)
-  claim paid_in(rival, done) == rival.portions[..count].sum(portion => portion.subtotal.units)
+  claim paid_in(rival, done)
+    == rival.portions[..count].sum(portion => paid_on(portion, rival.order))
 
   if count > 0 {
     markets_add_up(rival, empty, places, count - 1)
@@ -106,11 +117,19 @@ proof fn markets_add_up(rival: Basket, empty: Basket, places: [Place], count: In
   }
 }
 
+proof fn charges_add_up(rival: Basket) {
+  claim charged(rival)
+      == rival.portions.sum(portion => paid_on(portion, rival.order) + portion.fee.units) by {
+    cases rival.order.is_sale()
+  }
+}
+
 proof fn rival_adds_up(rival: Basket, empty: Basket, places: [Place]) {
   require is_rival(rival, empty), are_open_offers(places, empty)
-  claim held_in(rival, places) == rival.shares and paid_in(rival, places) <= rival.cost.units
+  claim held_in(rival, places) == rival.shares and paid_in(rival, places) <= charged(rival)
 
   markets_add_up(rival, empty, places, rival.portions.size)
+  charges_add_up(rival)
 }
 
 proof fn rivals_add_up(empty: Basket, places: [Place]) {

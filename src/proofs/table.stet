@@ -77,19 +77,59 @@ proof fn piece_is_added(
   }
 }
 
+spec fn Knapsack.is_table(self, costs: [Int]) -> Bool {
+  costs.size == @cells and are_lowest(costs, @groups, [], @stride)
+}
+
+// This cell is as good as any rival that the pieces can match.
+spec fn Knapsack.is_best_cell(self, costs: [Int], cell: Int, empty: Basket) -> Bool {
+  shares = cell * @stride
+  cost = (costs.get(cell) else 0) - if empty.order.is_sale() { sale_surcharge * shares } else { 0 }
+  every rival: Basket {
+    if is_rival(rival, empty) and @can_match(rival) {
+      empty.order.is_as_good(shares, cost, rival.shares, rival.cost.units)
+    }
+  }
+}
+
+// A rival's own cell brings in at least as much as the rival does, so the best cell beats it too.
+proof fn sale_cell_wins(table: Knapsack, costs: [Int], empty: Basket, proceeds: [Int], cell: Int) {
+  require empty.order.is_sale(),
+    table.is_table(costs),
+    0 <= cell < costs.size,
+    proceeds.size == costs.size
+  require every other, cash in proceeds {
+    cash == sale_surcharge * (other * table.stride) - costs[other] - empty.cost.units
+      and empty.order.is_as_good(cell, -proceeds[cell], other, -cash)
+  }
+
+  claim table.is_best_cell(costs, cell, empty)
+
+  prove every rival: Basket {
+    if is_rival(rival, empty) and table.can_match(rival) {
+      empty.order.is_as_good(cell * table.stride, -proceeds[cell], rival.shares, rival.cost.units)
+    }
+  } by {
+    has_a_cell(table.groups, [], table.stride, rival.shares)
+    own_cell = rival.shares / table.stride
+    prove own_cell * table.stride == rival.shares
+    prove proceeds[own_cell] >= -rival.cost.units
+  }
+}
+
 // The last cell that the cash can pay for is as good as any rival that the pieces can match.
 proof fn last_cell_wins(table: Knapsack, costs: [Int], cash: Int, cell: Int) {
   require costs.size == table.cells, are_lowest(costs, table.groups, [], table.stride)
   require 0 <= cell < costs.size, every later in cell + 1..costs.size { costs[later] > cash }
   claim every rival: Basket {
-    if table.can_match(rival) and rival.cost.units <= cash {
+    if table.can_match(rival) and charged(rival) <= cash {
       rival.shares < cell * table.stride
-        or (rival.shares == cell * table.stride and rival.cost.units >= costs[cell])
+        or (rival.shares == cell * table.stride and charged(rival) >= costs[cell])
     }
   } by {
     has_a_cell(table.groups, [], table.stride, rival.shares)
     own_cell = rival.shares / table.stride
-    prove costs[own_cell] <= rival.cost.units
+    prove costs[own_cell] <= charged(rival)
   }
 }
 
