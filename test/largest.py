@@ -52,22 +52,30 @@ def request(symbol, order):
 
 
 def check(quote, order, books):
+    """A sale's cost is counted as minus its proceeds."""
+    is_sale = order.get("side") == "sell"
+    entry, total, sign = ("bid", "proceeds", -1) if is_sale else ("offer", "cost", 1)
     shares = cost = 0
     assert len({leg["market"] for leg in quote["split"]}) == len(quote["split"])
     for leg in quote["split"]:
         book = books[leg["market"]]
-        assert len({fill["offer"] for fill in leg["fills"]}) == len(leg["fills"])
+        assert len({fill[entry] for fill in leg["fills"]}) == len(leg["fills"])
+        assert leg[total] > 0
         cost += book["fee"]
         for fill in leg["fills"]:
-            offer = book["offers"][fill["offer"]]
+            offer = book[entry + "s"][fill[entry]]
             assert 0 < fill["shares"] <= offer["shares"] and fill["shares"] % book["lot"] == 0
             assert fill["shares"] == offer["shares"] or not offer.get("whole")
-            assert fill["price"] == offer["price"] <= order.get("limit", offer["price"])
+            assert fill["price"] == offer["price"]
+            assert sign * offer["price"] <= sign * order.get("limit", offer["price"])
             shares += fill["shares"]
-            cost += fill["shares"] * offer["price"]
+            cost += sign * fill["shares"] * offer["price"]
 
-    assert (quote["shares"], quote["cost"]) == (shares, cost)
-    if "quantity" in order:
+    assert (quote["shares"], quote[total]) == (shares, sign * cost)
+    if "target" in order:
+        assert shares <= order["quantity"]
+        assert quote["shortfall"] == max(order["target"] - quote["proceeds"], 0)
+    elif "quantity" in order:
         assert quote["unfilled_shares"] == order["quantity"] - shares >= 0
     else:
         assert quote["unspent_budget"] == order["budget"] - cost >= 0
@@ -106,6 +114,23 @@ def try_full_books():
         preview(symbol, {"budget": 10**12}, books)
 
 
+def try_full_bids():
+    rng = random.Random(2)
+
+    def both_sides(most_shares, whole_odds):
+        bids = random_terms(rng, most_shares, whole_odds)["offers"]
+        return {**random_terms(rng, most_shares, whole_odds), "bids": bids}
+
+    kinds = [("MIXED.2", 900, 0.2), ("BLOCKS.2", 10**6, 1), ("DEEP.2", 10**8, 0)]
+    for symbol, most_shares, whole_odds in kinds:
+        books = publish(symbol, lambda: both_sides(most_shares, whole_odds))
+        preview(symbol, {"quantity": 10**8}, books)
+        for quantity in [100, 2000, 5001, 100_001, 10**8]:
+            for terms in [{}, {"target": quantity * 90, "limit": 100.5}, {"target": 10**12}]:
+                reply = preview(symbol, {"side": "sell", "quantity": quantity, **terms}, books)
+                assert reply["is_best"] or quantity > 2000
+
+
 def try_longest_reply():
     """Every offer is used, with as many digits as its price and size can have together."""
     offers = [{"price": 1_999_999.9999, "shares": 10**8 // 1024}] * 64
@@ -118,11 +143,12 @@ def try_enough_padding():
     """README promises that 20,000 bytes is enough, so this makes every part of a reply long."""
     offers = [{"price": 1_999_999.9999, "shares": 100_000}] * 62
     offers += [{"price": 1_999_999.9999, "shares": 10_000}] * 2
-    publish("WIDEST", lambda: {"fee": 10**6, "lot": 1, "offers": offers})
-    datagram = request("WIDEST", {"id": "\x01" * 64, "quantity": 10**8})
-    reply = exchange(PREVIEW_PORT, datagram.ljust(20_000))
-    assert reply["status"] == "ok", reply
-    assert sum(len(leg["fills"]) for leg in reply["quote"]["split"]) == 1024
+    publish("WIDEST", lambda: {"fee": 10**6, "lot": 1, "offers": offers, "bids": offers})
+    for side in [{}, {"side": "sell"}]:
+        datagram = request("WIDEST", {"id": "\x01" * 64, "quantity": 10**8, **side})
+        reply = exchange(PREVIEW_PORT, datagram.ljust(20_000))
+        assert reply["status"] == "ok", reply
+        assert sum(len(leg["fills"]) for leg in reply["quote"]["split"]) == 1024
 
 
 def try_junk():
@@ -172,6 +198,7 @@ def main():
     try:
         assert server.stdout.readline() == b"ready\n"
         try_full_books()
+        try_full_bids()
         try_longest_reply()
         try_enough_padding()
         try_junk()
