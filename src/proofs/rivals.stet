@@ -119,9 +119,7 @@ proof fn markets_add_up(rival: Basket, empty: Basket, places: [Place], count: In
 
 proof fn charges_add_up(rival: Basket) {
   claim charged(rival)
-      == rival.portions.sum(portion => paid_on(portion, rival.order) + portion.fee.units) by {
-    cases rival.order.is_sale()
-  }
+    == rival.portions.sum(portion => paid_on(portion, rival.order) + portion.fee.units)
 }
 
 proof fn rival_adds_up(rival: Basket, empty: Basket, places: [Place]) {

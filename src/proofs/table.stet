@@ -112,7 +112,6 @@ proof fn sale_cell_wins(table: Knapsack, costs: [Int], empty: Basket, proceeds: 
   } by {
     has_a_cell(table.groups, [], table.stride, rival.shares)
     own_cell = rival.shares / table.stride
-    prove own_cell * table.stride == rival.shares
     prove proceeds[own_cell] >= -rival.cost.units
   }
 }
