@@ -3,8 +3,8 @@
 ## Open questions
 - **What exactly is "taking the highest bids first"?** It's taken to go down the bids by price, with
   ties in the order of `--market` and then of the snapshot, selling all that fits to each. It stops
-  at the first lot or whole bid that reaches the target. A market that doesn't bring in more than its
-  fee counts for nothing and is left out, and its shares stay unsold.
+  at the first lot or whole bid that reaches the target. A market that doesn't bring in more than
+  its fee counts for nothing and is left out, and its shares stay unsold.
 
 ## Rules that must always hold
 1. I'm never shown more shares than an offer holds, or more than I asked for.

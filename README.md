@@ -1,8 +1,8 @@
 # What Would This Order Cost
 
-A UDP server that previews a stock purchase. A feed sends it snapshots of several markets' waiting
-offers. An app sends a quantity or a cash budget, and gets back a split across those markets, its
-exact cost with fees, and what couldn't be filled. No trade is placed, and nothing is saved.
+A UDP server that previews a stock purchase or sale. A feed sends it snapshots of several markets'
+waiting offers and bids. An app sends an order, and gets back a split across those markets, its
+exact cost or proceeds, and what couldn't be filled. No trade is placed, and nothing is saved.
 
 ## Try it
 
@@ -59,8 +59,11 @@ a decimal and not as a float. A market's name or a symbol is 1 to 24 of `A-Z 0-9
 | `type` | `"preview"`. A datagram gets no reply if it lacks this, isn't JSON or repeats a member. |
 | `id` | A string of 1 to 64 bytes, which the reply repeats. |
 | `symbol` | The stock. |
-| `quantity` or `budget` | Up to 100,000,000 shares, or up to 1,000,000,000,000 in cash with fees. |
-| `limit` | The most to pay for any one share, before fees. Leave it out for no limit: `null` is invalid. |
+| `side` | `"buy"`, as when it's left out, or `"sell"`. Anything else is invalid, even `null`. |
+| `quantity` | The most shares to buy or sell, up to 100,000,000. A sale always has it. |
+| `budget` | Only for a purchase, in place of `quantity`: up to 1,000,000,000,000 in cash with fees. |
+| `target` | Only for a sale: the cash to raise after fees, in the same range. Leave it out for no target: `null` is invalid. |
+| `limit` | The most to pay for any one share, or the least to accept, before fees. Leave it out for no limit: `null` is invalid. |
 
 **Pad the request with spaces.** So that a forged request can't flood a stranger, a reply is at most
 three times its request's size. 1,200 bytes is enough for most orders, and 20,000 for any.
@@ -71,6 +74,8 @@ three times its request's size. 1,200 bytes is enough for most orders, and 20,00
 | `too_short` | Send it again, padded to at least `pad_to` bytes. |
 | `invalid` | `message` says what's wrong. |
 | `busy` | A large order couldn't be worked out within a second. Try later. |
+
+#### Purchases
 
 - The split has the most shares that can be had, at the least cost for that many. That's a knapsack
   problem, so past a fixed amount of work the server settles for a good split, and `is_best` is
@@ -84,44 +89,82 @@ three times its request's size. 1,200 bytes is enough for most orders, and 20,00
 - A fill's `offer` is that offer's position in its market's snapshot, from 0.
 - `stale` names each market that has no snapshot of this stock within `--max-age`.
 
+#### Sales
+
+`{"type":"preview","id":"2","symbol":"ACME","side":"sell","quantity":250,"target":1000}` asks how
+many of 250 shares it takes to raise 1,000. Without `target`, it asks what they would bring in.
+
+- The proceeds are the shares at their bids' prices, less one fee for each market that's used. A
+  market is used only if it brings in more than its fee.
+- Without a target, the best split has the most proceeds, and then the fewest shares. So shares stay
+  unsold where selling them would bring in nothing more.
+- With a target, it has the fewest shares that raise at least that, and then the most proceeds. If
+  no split raises that much, it's the best split without a target.
+- The reply is like a purchase's, with `proceeds` in place of `cost`, and a fill's `bid` in place of
+  its `offer`. `average_price` is the proceeds for each share, rounded down. With a target,
+  `shortfall` takes the place of `unfilled_shares`: it's the target less the proceeds, or 0.
+- `stale` also names each market whose snapshot has no `bids` member.
+- `is_best` is always true for a quantity of up to 2,000, and often for far more, above all if the
+  target takes few shares. When it's false, the sale is still no worse than taking the highest bids
+  first. If they would reach the target, so does the quote, with no more shares. Otherwise it brings
+  in at least as much as they would, or reaches the target.
+
+**How far off a sale can be** when `is_best` is false depends on its *steps*. A step is one lot of a
+bid. If the markets have more than eight whole bids between them, each of those is a step too.
+- With no target, or with a shortfall, the proceeds are below the most that could be had by less
+  than all the markets' fees plus the value of the most valuable step. So a smaller shortfall than
+  that may be avoidable.
+- If the target is reached, the shares exceed the fewest that would do by less than the largest step
+  plus the shares that would raise all the markets' fees at the lowest bid.
+
+With high fees, large lots or many large whole bids, that can be a large part of the sale.
+
 ### Snapshots, on `--feed`
 
 A datagram is the HMAC-SHA-256 of the JSON under `FEED_KEY` in hex, a space, and the JSON. One with
-a wrong signature gets no reply. A snapshot replaces all of its market's offers for the stock.
+a wrong signature gets no reply. A snapshot replaces both sides of its market for the stock.
 
 | Member | |
 |-|-|
 | `market`, `symbol` | One of the server's markets, and the stock. |
-| `as_of` | When the offers stood so, in RFC 3339. It's kept to the nanosecond, and repeated in UTC. |
-| `fee` | Charged once if the order buys anything on this market. From 0 to 1,000,000. |
-| `lot` | Shares are taken from each offer in multiples of this. |
+| `as_of` | When the market stood so, in RFC 3339. It's kept to the nanosecond, and repeated in UTC. |
+| `fee` | Charged once if the order trades anything on this market. From 0 to 1,000,000. |
+| `lot` | Shares are traded with each offer or bid in multiples of this. |
 | `offers` | Up to 64, in any order. Each has a `price` of up to 2,000,000, up to 100,000,000 `shares`, and `"whole":true` if it's all or none. |
+| `bids` | Up to 64 waiting buyers, in the same form. `[]` says that there are none. Leave it out to say nothing about buyers, and sales will count the market as stale. `null` is invalid. |
 
 The receipt repeats `market`, `symbol` and `as_of`. Its `status` is `stored`, `superseded` (one at
 least as new is held), `stale`, `from_the_future` (by over a second), `unknown_market` or `full`
-(250,000 fresh snapshots are held, which take up to 430 MB). An `invalid` one has just a `message`.
+(250,000 fresh snapshots are held). An `invalid` one has just a `message`.
+
+**A board that's full on both sides takes up to 770 MB,** and one with only offers up to 440 MB.
 
 ## What's proved, and what's tested
 
 ### Proved
 
 Of every quote, whether or not it's the best:
-- It's for the request that was sent: its id, its stock, its quantity or budget, and its limit. A
-  request whose limit is read as `null` gets no quote.
-- It takes no more shares than an offer holds, and none above the limit price. It takes whole lots,
-  and all or none of a whole offer.
-- Its cost is exactly its shares at their offers' prices, plus one fee for each market that it buys
-  on. The average price is that cost for each share, rounded up.
+- It's for the request that was sent: its id, stock, side, quantity or budget, target and limit. A
+  request whose limit or target is read as `null` gets no quote.
+- It trades no more shares than an offer or a bid holds. It buys none above the limit price, and
+  sells none below it. It trades whole lots, and all or none of a whole offer or bid.
+- A purchase's cost is exactly its shares at their offers' prices, plus one fee for each market that
+  it buys on. The average price is that cost for each share, rounded up.
+- A sale's proceeds are exactly its shares at their bids' prices, less one fee for each market that
+  it sells on, and each of those brings in more than its fee. The average is rounded down.
 - It never exceeds the quantity or the budget, and what's filled and what's left add up to that.
+  With a target, the shortfall is exactly what the proceeds lack.
 - It uses only the held snapshots of that stock that were within `--max-age` when the request was
-  taken up, and it names exactly the markets that had none.
+  taken up: their offers for a purchase, and their bids for a sale. It names exactly the markets
+  that had no such snapshot, or for a sale, had one without `bids`.
 
-When `is_best` is true, no legal split has more shares, or as many for less. That proof covers the
-table of least costs. Reading the split back out of the table is **checked on every call**, and a
-split that didn't come to the table's shares and cost would get no reply.
+When `is_best` is true, no legal split is better, by the rules above for purchases and sales. So
+such a sale has a shortfall only if no split reaches the target. That proof covers the table of
+least costs, and which of its cells is chosen. Reading the split back out of the table is **checked
+on every call**, and a split that didn't come to that cell's shares and money would get no reply.
 
 Of the feed:
-- Only a datagram that's signed with `FEED_KEY` gets a receipt or changes the offers. A preview
+- Only a datagram that's signed with `FEED_KEY` gets a receipt or changes the board. A preview
   changes nothing. A receipt is made from the snapshot and its outcome, and not from the key.
 - A valid, signed snapshot is stored just as it was sent, unless its market is unknown, it's too old
   or too far ahead, one at least as new is in use, or the board is full. The receipt says which.
@@ -150,10 +193,13 @@ JSON, HMAC, command line and shared state.
 - How good a split is when `is_best` is false, or that it buys anything at all. Generated orders
   never do worse than taking the cheapest offers first, and with up to eight whole offers they miss
   no more than is said above. Examples cover the other improvements.
+- The same for a sale: generated ones never do worse than taking the highest bids first, and are off
+  by no more than is said above.
 - That a full board refuses snapshots and drops stale ones without slowing the server down, that
   updates don't make its memory grow (test/full_board.py), and the defaults of 250,000 and 5s.
+  The memory of a full board was measured by hand.
 - Recognizing a request by its `type`, the members' names and ranges, and the refusals' messages.
-  That includes reading a `null` limit as different from a missing one.
+  That includes reading a `null` limit, target, side or `bids` as different from a missing one.
 - That the board which the feed changes is the one that later previews read.
 - That a reply is sent, and to the right sender, even when apps and the feed race.
 - That no reply on the previews' port depends on the key. The limits in package.stet also keep the
@@ -161,7 +207,8 @@ JSON, HMAC, command line and shared state.
 - The largest books and orders, the padding that they need, junk, and a flood (test/largest.py).
 - The work that a large order takes, on chosen books of several kinds. It's counted in steps, so the
   machine's speed doesn't matter. Most large orders take under 20 ms. The hardest that were found,
-  on full books of nearly all whole offers, were measured at 18 to 30 ms.
+  on full books of nearly all whole offers, were measured at 18 to 30 ms. Sales are held to the same
+  limits as purchases.
 
-The search is also compared with a list of every split, on generated orders with small and large
-lots, and the board with a plain list of snapshots.
+The search is also compared with a list of every split, on generated purchases and sales with small
+and large lots, and the board with a plain list of snapshots.
