@@ -1,17 +1,17 @@
 # Notes
 
 ## Open questions
-- **What exactly is "taking the highest bids first"?** It's taken to go down the bids by price, with
-  ties in the order of `--market` and then of the snapshot, selling all that fits to each. It stops
-  at the first lot or whole bid that reaches the target. A market that doesn't bring in more than
-  its fee counts for nothing and is left out, and its shares stay unsold.
+- **Should a sale that doesn't cover its commission be shown?** It's taken not to be. Selling nothing
+  has more proceeds, so rule 13 makes that the best sale, and the quote is empty. A large sale does
+  the same, so proceeds are never negative. The reply doesn't say that the commission was the cause.
 
 ## Rules that must always hold
 1. I'm never shown more shares than an offer holds, or more than I asked for.
 2. If my request has a `limit` member, I get either a quote that keeps to that price or no quote.
 3. I'm only shown trades that a market accepts: whole lots, and all or none of a whole offer or bid.
 4. A purchase's cost is exactly my shares at their prices, plus the fee of each market that's used,
-   once. It never exceeds my budget, and what's filled and what's left add up to what I asked for.
+   once, plus my commission. It never exceeds my budget, and what's filled and what's left add up to
+   what I asked for.
 5. No stale market is used, and every market that's left out for that is named.
 6. When my purchase is called the best, no other split gets me more shares, or as many for less.
 7. Only the feed can change the offers and bids. A preview changes nothing, and a late or repeated
@@ -24,11 +24,15 @@
 12. My proceeds are exact, and every market in my sale brings in more than its fee, even when
     `is_best` is false.
 13. When my sale is called best, no other split is better.
+14. I pay my commission exactly once if my order trades anything, and not at all if it doesn't.
+15. If I send no commission, my reply is just what it was before there were commissions.
 
 ## Other rules
 The owner has decided these:
-- The limit is before fees, so the average price after fees can be above a buyer's limit, or below
-  a seller's.
+- The limit is before all fees, so the average price after fees can be above a buyer's limit, or
+  below a seller's.
+- The commission is one more of the order's fees, and belongs to no market. So it comes out of a
+  budget, and a target is what's raised after it.
 - The best purchase has the most shares, and then the least cost. The limit is the investor's guard
   against a dear last share: with 99 shares on offer at 10 and a whole 100 at 1,000, an order for
   100 with no limit is quoted at 100,000.
@@ -37,10 +41,13 @@ The owner has decided these:
 - A large order takes about 20 ms, or up to 30 ms for the hardest, and gets a good split with
   `is_best` false. With many whole offers or bids, that can be much worse than the best. Sales and
   purchases have the same limit on work. Don't raise it.
-- A large sale is never worse than taking the highest bids first.
+- A large sale is never worse than taking the highest bids first. That goes down the bids by price,
+  with ties in the order of `--market` and then of the snapshot, selling all that fits to each. It
+  stops at the first lot or whole bid that reaches the target. A market that doesn't bring in more
+  than its fee is left out, and its shares stay unsold.
 - A snapshot replaces both sides at once, and takes one place on the board. If it has no `bids`, its
   market is stale for sales alone. Bids are never compared with offers.
-- A `null` for `bids`, `side`, `target` or `limit` is invalid.
+- A `null` for `bids`, `side`, `target`, `limit` or `commission` is invalid.
 - Of two snapshots with the same `as_of`, the first is used, even if their offers or bids differ.
 - A split may pass over a cheaper offer on the same market. Lots apply to each offer, so a whole
   offer of 150 shares on a market with lots of 100 is never taken.
