@@ -3,7 +3,7 @@
 //
 // A sale trades with bids just as a purchase does with offers, so here "offer" means either.
 import ./market { Money, Offer, Book }
-import ./order { Order }
+import ./order { Budget, Order }
 
 // The shares that are taken from one offer, which is given by its position in the snapshot.
 pub data Fill { offer: Size, price: Money, shares: Size }
@@ -61,13 +61,14 @@ pub type Basket {
   pub readonly markets: [Book],
   pub readonly portions: List<Portion>,  // one for each market
   pub readonly shares: Size = 0,
-  pub readonly cost: Money = 0,  // with fees, and for a sale it's minus the proceeds
+  pub readonly cost: Money = 0,  // with all fees, and for a sale it's minus the proceeds
 }
   claim @portions.size == @markets.size
     and every at, portion in @portions { is_allowed_portion(portion, @markets[at], @order) }
   claim @shares == @portions.sum(portion => portion.shares)
   claim @cost.units
     == @portions.sum(portion => @order.cost_of(portion.subtotal.units) + portion.fee.units)
+      + @order.commission_on(@shares)
   claim match @order.goal {
     :quantity(quantity) | :sale(quantity, _) => @shares <= quantity
     :budget(budget) => @cost <= budget
@@ -134,19 +135,31 @@ pub fn Basket.fee_due(self, market: Size) -> Money {
   if @portions[market].shares == 0 { @markets[market].fee } else { 0 }
 }
 
+// The commission that one more trade would add.
+pub fn Basket.commission_due(self) -> Money {
+  if @shares == 0 { @order.commission else 0 } else { 0 }
+}
+
+// What's left of a budget to spend on the markets. That's nothing if the commission would use it
+// up.
+pub fn Basket.cash_left(self, budget: Budget) -> Money {
+  max(budget - @cost - @commission_due(), 0)
+}
+
 // Whether the basket would keep every rule with this many more shares of this offer.
 pub spec fn Basket.can_add(self, place: Place, shares: Int) -> Bool {
   market = @markets.get(place.market) else return false
   offer = market.offers.get(place.offer) else return false
   portion = @portions[place.market]
   fee = if portion.shares == 0 { market.fee.units } else { 0 }
+  commission = @order.commission_on(@shares + shares) - @order.commission_on(@shares)
   0 < shares <= offer.shares - portion.fills[place.offer].shares
     and shares % market.lot == 0
     and (not offer.whole or shares == offer.shares)
     and @order.is_within_limit(offer.price)
     and match @order.goal {
       :quantity(quantity) | :sale(quantity, _) => @shares + shares <= quantity
-      :budget(budget) => @cost.units + fee + offer.price.units * shares <= budget.units
+      :budget(budget) => @cost.units + fee + commission + offer.price.units * shares <= budget.units
     }
 }
 
@@ -160,8 +173,7 @@ pub fn Basket.room_for(self, place: Place, wanted: Size) -> Size {
   offer = @offer(place)
   left_in_order = match @order.goal {
     :quantity(quantity) | :sale(quantity, _) => quantity - @shares
-    :budget(budget) =>
-      (budget.units - @cost.units - @fee_due(place.market).units) / offer.price.units
+    :budget(budget) => (@cash_left(budget).units - @fee_due(place.market).units) / offer.price.units
   }
 
   most = min(min(wanted, left_in_order), offer.shares - @taken(place))
@@ -182,7 +194,8 @@ pub inline fn Basket.add_up_to(edit self, place: Place, wanted: Size) {
   if shares == 0 { return }
 
   value = @offer(place).price * shares
-  @cost += @fee_due(place.market) + if @order.is_sale() { -value } else { value }
+  fees = @fee_due(place.market) + @commission_due()
+  @cost += fees + if @order.is_sale() { -value } else { value }
   @shares += shares
   @portions[place.market].add(place.offer, shares, @markets[place.market].fee)
 }
@@ -207,4 +220,7 @@ pub fn Basket.drop_losses(edit self) {
       @portions[at] = Portion(market)
     }
   }
+
+  // With no market left, there's no commission to pay.
+  if @shares == 0 { @cost = 0 }
 }

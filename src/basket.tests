@@ -1,5 +1,5 @@
 import ./market { max_shares }
-import ./samples { budget, offer, offering, quantity, sale, whole }
+import ./samples { budget, offer, offering, quantity, sale, whole, with_commission }
 
 // Buys all that it can of each offer in turn, and returns the shares and their cost.
 fn buy_all(order: Order, market: Book) -> (Int, Money) {
@@ -76,4 +76,21 @@ test "a sale leaves out a market that brings in no more than its fee" {
   bids = [offer(2, 3), offer(2, 2)]
   expect sell_all(sale(20), [offering(bids, fee: 9.9999), free]) == (11, 7.0001)
   expect sell_all(sale(20), [offering(bids, fee: each(10, 11)), free]) == (7, 7)
+}
+
+test "a commission is paid once, out of the budget, and only if something is bought" {
+  market = offering([offer(1, 10), offer(9, 10)], fee: 5)
+  expect buy_all(with_commission(quantity(3), 2), market) == (3, 37)
+  expect buy_all(with_commission(budget(37), 2), market) == (3, 37)
+  expect buy_all(with_commission(budget(36.9999), 2), market) == (2, 27)
+  expect buy_all(with_commission(budget(each(16.9999, 2, 1)), 2), market) == (0, 0)
+}
+
+test "a sale pays one commission for all of its markets, and none if they're all left out" {
+  free = offering([offer(7, 1)])
+  dear = offering([offer(2, 3)], fee: 6)
+  order = with_commission(sale(20), 2)
+  expect sell_all(order, [free, free]) == (14, 12)
+  expect sell_all(order, [dear, free]) == (7, 5)
+  expect sell_all(order, [dear, dear]) == (0, 0)
 }

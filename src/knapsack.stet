@@ -19,7 +19,8 @@ const passes_per_market = 16
 // More than any order costs, and small enough that adding any piece's cost still fits an Int.
 const out_of_reach = 1 << 62
 
-// Costs in this module are in Money's smallest unit, and include the order's surcharge.
+// Costs in this module are in Money's smallest unit, and include the order's surcharge. The table
+// leaves out the commission, which is the same for every cell but the first.
 data Piece { place: Place, shares: Size, cost: Int }
 data Group { fee: Int, pieces: List<Piece> }  // one market's pieces
 
@@ -37,11 +38,12 @@ spec fn is_rival(rival: Basket, empty: Basket) -> Bool {
 
 // A basket's cost as the table counts it.
 spec fn charged(basket: Basket) -> Int {
-  basket.cost.units + if basket.order.is_sale() { sale_surcharge * basket.shares } else { 0 }
+  surcharge = if basket.order.is_sale() { sale_surcharge * basket.shares } else { 0 }
+  basket.cost.units - basket.order.commission_on(basket.shares) + surcharge
 }
 
 // Returns a number of shares that no addition to the basket exceeds. For a budget, that's what it
-// would buy if there were no fees, lots or whole offers.
+// would buy if the markets had no fees, lots or whole offers.
 pub fn most_shares(basket: Basket) -> Size {
   claim every rival: Basket {
     if is_rival(rival, basket) { rival.shares <= result }
@@ -53,7 +55,7 @@ pub fn most_shares(basket: Basket) -> Size {
     :quantity(quantity) | :sale(quantity, _) =>
       min(quantity - basket.shares, places.sum(place => basket.room_for(place, max_shares)))
     :budget(budget) => {
-      var cash = budget - basket.cost, total = 0
+      var cash = basket.cash_left(budget), total = 0
       for at, place in places {
         invariant cash >= 0 and outbuys_all(basket, places[..at], total, budget.units - cash.units)
 
@@ -178,9 +180,10 @@ pub spec fn Knapsack.can_match(self, rival: Basket) -> Bool {
     and least(@groups, [], rival.shares) <= charged(rival) < out_of_reach
 }
 
-// What a cell's shares add to the basket's own cost, which has no surcharge.
-fn Knapsack.cost_at(self, costs: [Int], cell: Size, order: Order) -> Int {
-  costs[cell] - order.surcharge() * cell * @stride
+// What a cell's shares add to the basket's own cost, which has the commission and no surcharge.
+fn Knapsack.cost_at(self, costs: [Int], cell: Size, basket: Basket) -> Int {
+  commission = if cell > 0 { basket.commission_due().units } else { 0 }
+  costs[cell] + commission - basket.order.surcharge() * cell * @stride
 }
 
 // A purchase takes the most shares that it can pay for.
@@ -189,7 +192,7 @@ fn Knapsack.cell_to_buy(self, costs: [Int], basket: Basket) -> Size {
   claim result < costs.size and @is_best_cell(costs, result, basket)
 
   cash = if basket.order.goal is :budget(budget) {
-    (budget - basket.cost).units
+    basket.cash_left(budget).units
   } else {
     out_of_reach - 1
   }
@@ -205,10 +208,8 @@ fn Knapsack.cell_to_sell(self, costs: [Int], basket: Basket) -> Size {
   claim result < costs.size and @is_best_cell(costs, result, basket)
 
   target = basket.order.target()
-  proceeds = List.filled_by(
-    costs.size,
-    cell => basket.proceeds().units - @cost_at(costs, cell, basket.order),
-  )
+  proceeds =
+    List.filled_by(costs.size, cell => basket.proceeds().units - @cost_at(costs, cell, basket))
   enough = proceeds.find_where(cash => target is some(wanted) and cash >= wanted.units)
   cell = enough else proceeds.find_max_by(cash => cash) else panic("there's a cell for no shares")
   proof sale_cell_wins(self, costs, basket, proceeds, cell)
@@ -233,14 +234,13 @@ pub fn Knapsack.fill(self, take basket: Basket) -> Basket {
     choices.push(@add_group(edit costs, at))
   }
 
-  order = basket.order
-  var cell = if order.is_sale() {
+  var cell = if basket.order.is_sale() {
     @cell_to_sell(costs, basket)
   } else {
     @cell_to_buy(costs, basket)
   }
 
-  planned = (basket.shares + cell * @stride, basket.cost.units + @cost_at(costs, cell, order))
+  planned = (basket.shares + cell * @stride, basket.cost.units + @cost_at(costs, cell, basket))
 
   for at, group in reverse @groups {
     if not choices[at].uses_market[cell] { continue }

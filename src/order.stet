@@ -1,5 +1,5 @@
 // What an investor asks to buy or sell.
-import ./market { Money, Price, Shares, max_price }
+import ./market { Fee, Money, Price, Shares, max_price }
 
 // The search works with costs above zero, so it adds this to the cost of each share that's sold.
 // Among splits of the same number of shares, that doesn't change which is the best.
@@ -12,7 +12,8 @@ pub type Goal = quantity(Shares) | budget(Budget) | sale(quantity: Shares, targe
 
 pub data Order {
   goal: Goal,
-  limit: Price? = none,  // the most to pay for any share, or the least to accept, before fees
+  limit: Price? = none,     // the most to pay for any share, or the least to accept, before fees
+  commission: Fee? = none,  // the brokerage's own fee, which belongs to no market
 }
 
 pub fn Order.is_sale(self) -> Bool { @goal is :sale(_, _) }
@@ -33,6 +34,12 @@ pub spec fn Order.is_within_limit(self, price: Money) -> Bool {
     :quantity(_) | :budget(_) => price <= limit
     :sale(_, _) => price >= limit
   }
+}
+
+// The commission that's paid for trading this many shares, in Money's smallest unit. Only claims
+// use this, so that a slip in `Basket.commission_due` breaks one.
+pub spec fn Order.commission_on(self, shares: Int) -> Int {
+  if shares > 0 and @commission is some(commission) { commission.units } else { 0 }
 }
 
 pub fn Order.surcharge(self) -> Int {

@@ -20,3 +20,5 @@ pub fn budget(cash: Budget, limit: Price? = none) -> Order { Order { goal: :budg
 pub fn sale(shares: Shares, target: Budget? = none, limit: Price? = none) -> Order {
   Order { goal: :sale(shares, target), limit }
 }
+
+pub fn with_commission(order: Order, commission: Fee?) -> Order { Order { ..order, commission } }

@@ -1,7 +1,7 @@
 import random
 import tasks
-import ./market { Money, Offer, Price }
-import ./samples { budget, offer, offering, quantity, sale, whole }
+import ./market { Fee, Money, Offer, Price }
+import ./samples { budget, offer, offering, quantity, sale, whole, with_commission }
 
 // Returns the shares that are bought, and their cost.
 fn totals(order: Order, markets: [Book]) -> (Int, Money) {
@@ -40,6 +40,19 @@ test "whole offers are combined to fill the order" {
   expect totals(quantity(99), markets) == (95, 145)
 }
 
+test "a budget pays the commission before it buys any shares" {
+  markets = [offering([offer(10, 1)], fee: 1), offering([offer(10, 2)])]
+  expect totals(with_commission(budget(20), 5), markets) == (12, 20)
+  expect totals(with_commission(budget(19.9999), 5), markets) == (11, 18)
+  expect totals(with_commission(budget(each(6.9999, 5, 1)), 5), markets) == (0, 0)
+}
+
+test "a budget that's nearly all commission is searched exactly and quickly" {
+  markets = List.filled(16, offering(List.filled(64, offer(100_000_000, 1))))
+  order = with_commission(budget(1_000_100), 1_000_000)
+  expect is_quick(order, markets) and totals(order, markets) == (100, 1_000_100)
+}
+
 // Few enough shares that every split can be listed.
 type Few = Int where 1 <= it <= 6
 type SmallOffers = List<(Few, Few, Bool)> where it.size <= 3
@@ -47,7 +60,7 @@ type SmallLot = Int where 1 <= it <= 3
 data SmallMarket { offers: SmallOffers, fee: Few?, lot: SmallLot }
 type SmallMarkets = List<SmallMarket> where it.size <= 4
 type Amount = Int where 1 <= it <= 60
-data SmallOrder { amount: Amount, is_budget: Bool, limit: Few? }
+data SmallOrder { amount: Amount, is_budget: Bool, limit: Few?, commission: Few? }
 
 fn SmallMarket.book(self) -> Book {
   offers = @offers.map(((shares, price, whole)) => Offer { price: Money(price), shares, whole })
@@ -56,7 +69,8 @@ fn SmallMarket.book(self) -> Book {
 
 fn SmallOrder.order(self) -> Order {
   limit = @limit.map(price => Money(price))
-  if @is_budget { budget(Money(@amount), limit) } else { quantity(@amount, limit) }
+  order = if @is_budget { budget(Money(@amount), limit) } else { quantity(@amount, limit) }
+  with_commission(order, @commission.map(cash => Money(cash)))
 }
 
 // Every pair of shares and cost that comes from choosing one from each list.
@@ -82,6 +96,8 @@ fn best_by_listing(order: Order, markets: [Book]) -> (Int, Money) {
     purchases = combine(purchases, here.map(((n, cost)) => (n, if n > 0 { cost + fee } else { 0 })))
   }
 
+  commission = (order.commission else 0).units
+  purchases = purchases.map(((n, cost)) => (n, if n > 0 { cost + commission } else { 0 }))
   allowed = purchases.filter(((n, cost)) => match order.goal {
     :quantity(most) | :sale(most, _) => n <= most
     :budget(cash) => cost <= cash.units
@@ -132,18 +148,25 @@ fn random_market(edit rng: random.Rng, lots: [Int]) -> Book {
   offering(offers, fee: Money.units(rng.below(3) * rng.below(500 * lot)), lot)
 }
 
+// Half of the orders have none, and the rest are worth up to a few shares or up to many.
+fn random_commission(edit rng: random.Rng) -> Fee? {
+  if rng.below(2) == 0 { none } else { Money.units(rng.below(10.pow(5 + rng.below(6)))) }
+}
+
 // Half of the orders are within a share, or the smallest coin, of what some split comes to.
 fn random_order(edit rng: random.Rng, markets: [Book]) -> Order {
   limit: Price? = if rng.below(4) == 0 { Money.units(100_000 + rng.below(30) * 37) } else { none }
+  commission = random_commission(edit rng)
   on_offer = markets.sum(market => market.offers.sum(offer => offer.shares))
   var shares = 1 + rng.below(on_offer), cash = 100_500 * shares
   if rng.below(2) == 0 {
-    (filled, cost) = best_by_listing(quantity(shares, limit), markets)
+    (filled, cost) = best_by_listing(with_commission(quantity(shares, limit), commission), markets)
     shares = max(filled - 1 + rng.below(3), 1)
     cash = max(cost.units - 1 + rng.below(3), 1)
   }
 
-  if rng.below(2) == 0 { quantity(shares, limit) } else { budget(Money.units(cash), limit) }
+  order = if rng.below(2) == 0 { quantity(shares, limit) } else { budget(Money.units(cash), limit) }
+  with_commission(order, commission)
 }
 
 test "a split that's called the best is, with large lots and odd prices too" (seed: u64) {
@@ -189,7 +212,9 @@ test "with up to eight whole offers, a large order misses less than a lot and wh
   largest_lot = markets.map(market => market.lot).max() else panic("there's a market")
   fees_in_shares = markets.sum(market => market.fee.units).ceil_div(100_000)
   allowances = [(quantity(shares), 0), (budget(Money(12 * shares)), fees_in_shares)]
-  for (order, allowance) in allowances {
+  commission = random_commission(edit rng)
+  for (terms, allowance) in allowances {
+    order = with_commission(terms, commission)
     best = search(order, markets)
     expect best.is_best
     missed = best.basket.shares - search(order, markets, max_work: 0).basket.shares
@@ -236,6 +261,11 @@ test "a large order doesn't pay a fee that outweighs the saving" {
   markets = [offering([offer(50_000, 0.99)], fee: 1000), offering([offer(9_000_000, 1)])]
   expect large_totals(quantity(1_000_000), markets) == (1_000_000, 1_000_000)
   expect large_totals(budget(1_000_000), markets) == (1_000_000, 1_000_000)
+}
+
+test "a large budget pays the commission too" {
+  markets = [offering([offer(9_000_000, 1)], fee: 1)]
+  expect large_totals(with_commission(budget(1_000_000), 4.95), markets) == (999_994, 999_999.95)
 }
 
 test "a large order avoids a fee among three markets too" {
