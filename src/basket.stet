@@ -206,6 +206,11 @@ pub spec fn Basket.covers_fees(self) -> Bool {
     or every portion in @portions { portion.shares == 0 or portion.subtotal > portion.fee }
 }
 
+// A sale has something left after its commission, unless it sells nothing.
+pub spec fn Basket.covers_commission(self) -> Bool {
+  not @order.is_sale() or @shares == 0 or @cost < 0
+}
+
 // Leaves out each market on which a sale brings in no more than the fee. That can only be told once
 // the basket is filled, since several bids may cover a fee that none of them does alone.
 pub fn Basket.drop_losses(edit self) {

@@ -10,6 +10,7 @@ pub data Found { basket: Basket, is_best: Bool }
 
 pub fn search(order: Order, markets: [Book], max_work: Int = knapsack.max_work) -> Found {
   claim result.basket.is_for(order, markets) and result.basket.covers_fees()
+  claim result.basket.covers_commission()
   claim if result.is_best { result.basket.is_best() }
 
   empty = Basket(order, markets)
@@ -26,6 +27,10 @@ pub fn search(order: Order, markets: [Book], max_work: Int = knapsack.max_work) 
 
   combined = combined_sweep(empty)
   if combined.is_better_than(best) { best = refine(combined, max_work / 2) }
+
+  // A sale may not cover its commission. That's told last, since a sweep that doesn't can be
+  // refined into one that does.
+  if empty.is_better_than(best) { best = empty }
 
   Found { basket: best, is_best: false }
 }

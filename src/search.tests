@@ -412,6 +412,20 @@ test "shares stay unsold where selling them would bring in nothing more" {
   expect best_sale(sale(100), [offering([offer(90, 10), whole(100, 9)])]) == (90, 900)
 }
 
+test "a target is what's raised after the commission" {
+  markets = [offering([offer(100, 10)], fee: 1)]
+  expect best_sale(with_commission(sale(100, target: 95), 4), markets) == (10, 95)
+  expect best_sale(with_commission(sale(100, target: 95), 4.0001), markets) == (11, 104.9999)
+  expect best_sale(with_commission(sale(100, target: 999), 4), markets) == (100, 995)
+}
+
+test "nothing is sold unless the markets together bring in more than the commission" {
+  markets = List.filled(2, offering([offer(3, 1)], fee: 1))
+  order = sale(10, target: each(none, 1))
+  expect best_sale(with_commission(order, 3.9999), markets) == (6, 0.0001)
+  expect best_sale(with_commission(order, each(4, 1_000_000)), markets) == (0, 0)
+}
+
 // The model for sales, which lists all that could be sold and picks the best.
 fn best_sale_by_listing(order: Order, markets: [Book]) -> (Int, Money) {
   :sale(most, target) = order.goal else panic("this model is for sales")
@@ -431,6 +445,8 @@ fn best_sale_by_listing(order: Order, markets: [Book]) -> (Int, Money) {
     sales = combine(sales, worthwhile + [(0, 0)])
   }
 
+  commission = (order.commission else 0).units
+  sales = sales.map(((n, cash)) => (n, if n > 0 { cash - commission } else { 0 }))
   allowed = sales.filter(((n, _)) => n <= most)
   enough = allowed.filter(((_, cash)) => target is some(wanted) and cash >= wanted.units)
   (shares, proceeds) = enough.min_by(((n, cash)) => (n, -cash))
@@ -439,10 +455,11 @@ fn best_sale_by_listing(order: Order, markets: [Book]) -> (Int, Money) {
   (shares, Money.units(proceeds))
 }
 
-data SmallSale { quantity: Amount, target: Amount?, limit: Few? }
+data SmallSale { quantity: Amount, target: Amount?, limit: Few?, commission: Few? }
 
 fn SmallSale.order(self) -> Order {
-  sale(@quantity, @target.map(cash => Money(cash)), @limit.map(price => Money(price)))
+  order = sale(@quantity, @target.map(cash => Money(cash)), @limit.map(price => Money(price)))
+  with_commission(order, @commission.map(cash => Money(cash)))
 }
 
 test "the search finds the best of all sales" (order: SmallSale, markets: SmallMarkets) {
@@ -466,18 +483,19 @@ fn highest_first(order: Order, markets: [Book]) -> (Int, Money) {
     var low = 0, high = min(bid.shares, most - sold.sum(each => each.1)) / step
     while low < high {
       middle = (low + high) / 2
-      (_, proceeds) = worthwhile_totals(sold + [(at, middle * step, bid.price)], markets)
+      (_, proceeds) = worthwhile_totals(sold + [(at, middle * step, bid.price)], order, markets)
       if target is some(cash) and proceeds >= cash { high = middle } else { low = middle + 1 }
     }
 
     sold.push((at, high * step, bid.price))
   }
 
-  worthwhile_totals(sold, markets)
+  worthwhile_totals(sold, order, markets)
 }
 
-// Each sale is a market's position, shares and a price. Markets that don't pay are left out.
-fn worthwhile_totals(sold: [(Size, Int, Money)], markets: [Book]) -> (Int, Money) {
+// Each sale is a market's position, shares and a price. Markets that don't pay are left out, and
+// all of them are if they don't pay for the commission.
+fn worthwhile_totals(sold: [(Size, Int, Money)], order: Order, markets: [Book]) -> (Int, Money) {
   var shares = 0, proceeds: Money = 0
   for at, market in markets {
     here = sold.filter(each => each.0 == at)
@@ -487,11 +505,13 @@ fn worthwhile_totals(sold: [(Size, Int, Money)], markets: [Book]) -> (Int, Money
     proceeds += value - market.fee
   }
 
-  (shares, proceeds)
+  commission = order.commission else 0
+  if proceeds > commission { (shares, proceeds - commission) } else { (0, 0) }
 }
 
 // What any sale is promised, whether or not it's the best.
 fn expect_good_sale(basket: Basket) {
+  expect if basket.shares > 0 { basket.proceeds() > 0 } else { basket.proceeds() == 0 }
   for at, portion in basket.portions {
     expect portion.shares == 0 or portion.subtotal > basket.markets[at].fee
   }
@@ -521,16 +541,19 @@ test "a limited search for a sale is honest about being best, and never loses to
 fn random_sale(edit rng: random.Rng, markets: [Book]) -> Order {
   limit: Price? = if rng.below(4) == 0 { Money.units(100_000 + rng.below(30) * 37) } else { none }
   shares = 1 + rng.below(markets.sum(market => market.offers.sum(bid => bid.shares)))
-  if rng.below(3) == 0 { return sale(shares, limit: limit) }
+  commission = random_commission(edit rng)
+  if rng.below(3) == 0 {
+    return with_commission(sale(shares, limit: limit), commission)
+  }
 
   fewer = 1 + rng.below(shares)
   var cash = 100_500 * fewer
   if rng.below(2) == 0 {
-    cash =
-      max(best_sale_by_listing(sale(fewer, limit: limit), markets).1.units - 1 + rng.below(3), 1)
+    smaller = with_commission(sale(fewer, limit: limit), commission)
+    cash = max(best_sale_by_listing(smaller, markets).1.units - 1 + rng.below(3), 1)
   }
 
-  sale(shares, Money.units(cash), limit)
+  with_commission(sale(shares, Money.units(cash), limit), commission)
 }
 
 test "a sale that's called the best is, with large lots and odd prices too" (seed: u64) {
@@ -587,6 +610,22 @@ test "a large sale passes over a high bid that doesn't cover its fee" {
   expect large_sale(sale(1_000_000), [offering([offer(9_000_000, 1)], fee: 1_000_000)]) == (0, 0)
 }
 
+test "a large sale raises its target after the commission, or sells nothing if that takes it all" {
+  markets = [offering([offer(9_000_000, 1)], fee: 1)]
+  expect large_sale(with_commission(sale(1_000_000, target: 700_000), 4.95), markets)
+    == (700_006, 700_000.05)
+
+  order = sale(1_000_000, target: each(none, 1))
+  expect large_sale(with_commission(order, 999_998.9999), markets) == (1_000_000, 0.0001)
+  expect large_sale(with_commission(order, each(999_999, 1_000_000)), markets) == (0, 0)
+}
+
+// Highest first brings in 799,962. Giving up 2 of its shares for one more lot brings in 800,010.
+test "a large sale is still found if only refining it covers the commission" {
+  markets = [offering([offer(600_012, 1)]), offering([offer(9_000_000, 0.5)], lot: 100)]
+  expect large_sale(with_commission(sale(1_000_010), 800_000), markets) == (1_000_010, 10)
+}
+
 test "a large sale makes room for a large whole bid" {
   markets = [offering([offer(50_001, 2), whole(990_000, 1)])]
   expect large_sale(sale(1_000_000), markets) == (1_000_000, 1_010_000)
@@ -603,6 +642,11 @@ test "the largest sale doesn't overflow" {
   expect large_sale(sale(100_000_000), markets) == (100_000_000, 199_999_999_000_000)
   expect large_sale(sale(100_000_000, target: 1_000_000_000_000), markets)
     == (500_001, 1_000_001_000_000)
+
+  expect large_sale(
+    with_commission(sale(100_000_000, target: 1_000_000_000_000), 1_000_000),
+    markets,
+  ) == (500_001, 1_000_000_000_000)
 
   pennies = [offering([offer(100_000_000, 0.0001)])]
   expect large_sale(sale(100_000_000, target: 1_000_000_000_000), pennies) == (100_000_000, 10_000)
@@ -625,13 +669,15 @@ test "a large sale is off by less than the fees and one lot, or one of over eigh
 
   fees = markets.sum(market => market.fee)
   shares = 1 + rng.below(bids.sum(((bid, _)) => bid.shares))
-  (_, most) = best_sale(sale(shares), markets)
+  commission = random_commission(edit rng)
+  (_, most) = best_sale(with_commission(sale(shares), commission), markets)
   near_most = Money.units(max(most.units - rng.below(400_000), 1))
-  for order in [
+  for terms in [
     sale(shares),
     sale(shares, near_most),
     sale(shares, Money(1 + rng.below(15 * shares))),
   ] {
+    order = with_commission(terms, commission)
     rough = search(order, markets, max_work: 0).basket
     expect_good_sale(rough)
     if rough.reaches_target() {
@@ -667,6 +713,21 @@ test "no kind of full book takes a large sale past a purchase's limit on work" {
     (sold, _) = search_within(million_steps, order, markets)
     expect sold > 0 or fee == 1_000_000
   }
+}
+
+// The top commission leaves some of these budgets with nothing to spend, and some sales with a
+// loss.
+test "no commission takes a large order past the limits on work" {
+  (wholes, million_steps) = each((0, 120), (1, 135), (60, 200), (64, 180))
+  smallest = each(1, 10_001)
+  shares = each(20_000, 500_000, 100_000_000)
+  (order, markets) = each(
+    (budget(Money(10 * shares)), full_books(smallest, wholes)),
+    (sale(shares), full_bids(smallest, wholes)),
+    (sale(shares, Money(5 * shares)), full_bids(smallest, wholes)),
+  )
+  (traded, _) = search_within(million_steps, with_commission(order, 1_000_000), markets)
+  expect (traded > 0) == (shares > 20_000)
 }
 
 test "a sale that counts as quick takes as little work as a quick purchase" {

@@ -68,7 +68,7 @@ pub fn open_offers(basket: Basket) -> List<Place> {
 fn sell_until(edit basket: Basket, sequence: [Place], target: Money) {
   claim basket.is_for(old basket.order, old basket.markets)
 
-  var lacking = target - basket.proceeds()
+  var lacking = target + basket.commission_due() - basket.proceeds()
   for place in sequence {
     if lacking <= 0 { return }
 
