@@ -22,9 +22,10 @@ pub data Leg is Json {
 
 pub data Quote is Json {
   shares: Size,
-  cost: Money?,      // with fees
-  proceeds: Money?,  // less fees
-  fees: Money,
+  cost: Money?,            // with fees
+  proceeds: Money?,        // less fees
+  fees: Money,             // the markets' fees and the commission
+  commission: Money?,      // what's charged, and only for an order that has one
   average_price: Money?,   // after fees, and none if nothing is traded
   unfilled_shares: Size?,  // only for a quantity with no target
   unspent_budget: Money?,  // only for a budget
@@ -67,11 +68,18 @@ pub spec fn is_true_leg(leg: Leg, market: Book, order: Order) -> Bool {
     }
 }
 
-// The totals are those of the legs, and no market has two legs.
+// The order's commission is charged if anything is traded, and it's shown only if there is one.
+pub spec fn has_true_commission(quote: Quote, order: Order) -> Bool {
+  commission = order.commission else return quote.commission is none
+  quote.commission is some(charged) and charged == if quote.shares > 0 { commission } else { 0 }
+}
+
+// The totals are those of the legs, with the commission once, and no market has two legs.
 pub spec fn adds_up(quote: Quote) -> Bool {
+  commission = (quote.commission else 0).units
   quote.shares == quote.split.sum(leg => leg.shares)
-    and quote.net_cost() == quote.split.sum(leg => leg.net_cost())
-    and quote.fees.units == quote.split.sum(leg => leg.fee.units)
+    and quote.net_cost() == quote.split.sum(leg => leg.net_cost()) + commission
+    and quote.fees.units == quote.split.sum(leg => leg.fee.units) + commission
     and every i in 0..quote.split.size {
       every j in 0..i { quote.split[j].market != quote.split[i].market }
     }
@@ -113,7 +121,9 @@ pub spec fn has_true_average(quote: Quote) -> Bool {
 
 pub spec fn is_true_quote(quote: Quote, order: Order, markets: [Book]) -> Bool {
   fit_side(quote.cost is not none, quote.proceeds is not none, order)
+    and has_true_commission(quote, order)
     and adds_up(quote)
+    and (quote.proceeds is not some(proceeds) or quote.shares == 0 or proceeds > 0)
     and accounts_for(quote, order)
     and has_true_average(quote)
     and every leg in quote.split {
@@ -183,7 +193,8 @@ fn Leg.new(portion: Portion, market: Book, order: Order) -> Leg {
 fn legs_of(basket: Basket) -> List<Leg> {
   proved require are_different(basket.markets) and basket.covers_fees()
   claim result.sum(leg => leg.shares) == basket.shares
-  claim result.sum(leg => leg.net_cost()) == basket.cost.units
+  claim result.sum(leg => leg.net_cost()) + basket.order.commission_on(basket.shares)
+    == basket.cost.units
   claim every leg in result {
     any market in basket.markets { is_true_leg(leg, market, basket.order) }
   }
@@ -213,7 +224,9 @@ fn legs_of(basket: Basket) -> List<Leg> {
 }
 
 pub fn Quote.new(basket: Basket) -> Quote {
-  proved require are_different(basket.markets) and basket.covers_fees()
+  proved require are_different(basket.markets)
+    and basket.covers_fees()
+    and basket.covers_commission()
   claim is_true_quote(result, basket.order, basket.markets)
   claim result.shares == basket.shares and result.net_cost() == basket.cost.units
 
@@ -221,11 +234,13 @@ pub fn Quote.new(basket: Basket) -> Quote {
   Basket { shares, cost, order, .. } = basket
   proceeds = basket.proceeds()
   is_sale = order.is_sale()
+  commission: Money? = order.commission.map(amount => if shares > 0 { amount } else { 0 })
   Quote {
     shares,
     cost: if is_sale { none } else { cost },
     proceeds: if is_sale { proceeds } else { none },
-    fees: split.sum(leg => leg.fee),
+    fees: split.sum(leg => leg.fee) + (commission else 0),
+    commission,
     average_price: if shares == 0 {
       none
     } else {

@@ -1,6 +1,6 @@
 import ./basket { Place }
 import ./market { max_shares }
-import ./samples { budget, offer, offering, quantity, sale }
+import ./samples { budget, offer, offering, quantity, sale, with_commission }
 
 // Quotes the order, if it takes all that it can of the offers at these places.
 fn quote_of(order: Order, places: [(Size, Size)]) -> Quote {
@@ -49,4 +49,21 @@ test "a sale with a target has a shortfall, which is never negative" {
   expect quote_of(sale(3, target: each(32, 31)), [(1, 0)]).shortfall == 0
   expect json.encode(quote_of(sale(3, target: 40), []))
     == `{"shares":0,"proceeds":0.0000,"fees":0.0000,"shortfall":40.0000,"split":[]}`
+}
+
+test "a commission is in the quote's totals, and in no market's" {
+  expect json.encode(quote_of(with_commission(budget(30), 0.5), [(1, 1)]))
+    == `{"shares":2,"cost":21.5000,"fees":1.5000,"commission":0.5000,"average_price":10.7500,`
+      + `"unspent_budget":8.5000,"split":[{"market":"WEST","as_of":"1970-01-01T00:00:00Z",`
+      + `"shares":2,"fee":1.0000,"cost":21.0000,"fills":[{"offer":1,"price":10.0000,"shares":2}]}]}`
+
+  sold = quote_of(with_commission(sale(3, target: 32), 0.5), [(1, 0)])
+  expect sold.proceeds == 31.5 and sold.shortfall == 0.5 and sold.average_price == 10.5
+  expect sold.fees == 1.5 and sold.split[0].proceeds == 32
+}
+
+test "an empty quote charges no commission, and says so" {
+  expect json.encode(quote_of(with_commission(budget(40), 5), []))
+    == `{"shares":0,"cost":0.0000,"fees":0.0000,"commission":0.0000,"unspent_budget":40.0000,`
+      + `"split":[]}`
 }
