@@ -329,14 +329,17 @@ fn with_bids(scenario: fn()) {
 }
 
 // Returns the reply with each leg's time left blank.
-fn sell(terms: Str, client: Str = "app") -> Text {
-  reply = ask(`"side":"sell",` + terms, client)
-  var blanked = copy reply
+fn without_times(reply: Str) -> Text {
+  var blanked: Text = reply
   for leg in json.parse(reply).at("quote").at("split").items() {
     blanked = blanked.replace(leg.at("as_of").text(), "")
   }
 
   blanked
+}
+
+fn sell(terms: Str, client: Str = "app") -> Text {
+  without_times(ask(`"side":"sell",` + terms, client))
 }
 
 const sale_split = `"split":[`
@@ -461,6 +464,101 @@ test "a sale's average is rounded down, and the largest sale is exact" {
   })
 }
 
+test "a purchase pays one commission, however many markets it uses" {
+  with_bids(() => {
+    expect without_times(ask(`"quantity":50,"commission":4.95`))
+      == `{"status":"ok","id":"r1","quote":{"shares":50,"cost":517.9500,"fees":5.9500,`
+        + `"commission":4.9500,"average_price":10.3590,"unfilled_shares":0,"split":[`
+        + `{"market":"EAST","as_of":"","shares":30,"fee":1.0000,"cost":307.0000,`
+        + `"fills":[{"offer":0,"price":10.2000,"shares":30}]},`
+        + `{"market":"NORTH","as_of":"","shares":20,"fee":0.0000,"cost":206.0000,`
+        + `"fills":[{"offer":0,"price":10.3000,"shares":20}]}]},"is_best":true,"stale":[]}`
+  })
+}
+
+test "a sale's proceeds are after its commission, and its markets' are before it" {
+  with_bids(() => {
+    expect sell(`"quantity":250,"commission":4.95`)
+      == `{"status":"ok","id":"r1","quote":{"shares":250,"proceeds":2461.5500,"fees":8.4500,`
+        + `"commission":4.9500,"average_price":9.8462,"unfilled_shares":0,`
+        + sale_split
+        + `},"is_best":true,"stale":["NORTH"]}`
+  })
+}
+
+test "a limit is before the commission, and a budget and a target are after it" {
+  (terms, totals, rest) = each(
+    (
+      `"side":"sell","quantity":250,"limit":9.9`,
+      `"shares":230,"proceeds":2271.5500,"fees":8.4500,`,
+      `"average_price":9.8763,"unfilled_shares":20,"split":[{"market":"EAST",`,
+    ),
+    (
+      `"quantity":50,"limit":10.2`,
+      `"shares":30,"cost":311.9500,"fees":5.9500,`,
+      `"average_price":10.3984,"unfilled_shares":20,"split":[{"market":"EAST",`,
+    ),
+    (
+      `"budget":513`,
+      `"shares":49,"cost":507.6500,"fees":5.9500,`,
+      `"average_price":10.3603,"unspent_budget":5.3500,`,
+    ),
+    (
+      `"side":"sell","quantity":250,"target":1000`,
+      `"shares":105,"proceeds":1006.5500,"fees":5.9500,`,
+      `"average_price":9.5861,"shortfall":0.0000,`,
+    ),
+  )
+  with_bids(() => {
+    reply = ask(terms + `,"commission":4.95`)
+    expect reply.contains(`"quote":{` + totals + `"commission":4.9500,` + rest)
+    expect reply.contains(`"is_best":true`)
+  })
+}
+
+test "an order that trades nothing pays no commission" {
+  (terms, total, left) = each(
+    (`"quantity":50,"limit":10,"commission":4.95`, "cost", `"unfilled_shares":50`),
+    (`"budget":15.2499,"commission":4.95`, "cost", `"unspent_budget":15.2499`),
+    (`"budget":1,"commission":4.95`, "cost", `"unspent_budget":1.0000`),
+    (`"side":"sell","quantity":1,"commission":9`, "proceeds", `"unfilled_shares":1`),
+    (`"side":"sell","quantity":1,"target":5,"commission":20`, "proceeds", `"shortfall":5.0000`),
+  )
+  with_bids(() => {
+    expect ask(terms).contains(
+      "\"quote\":\{\"shares\":0,\"{total}\":0.0000,"
+        + `"fees":0.0000,"commission":0.0000,`
+        + left
+        + `,"split":[]},"is_best":true,`
+    )
+  })
+}
+
+test "a quote has a commission only if its request does, from 0 to 1,000,000" {
+  with_bids(() => {
+    plain = ask(`"quantity":50`)
+    expect plain.contains(`"cost":513.0000,"fees":1.0000,`) and not plain.contains("commission")
+    expect ask(`"quantity":50,"commission":0`)
+      == plain.replace(`"fees":1.0000,`, `"fees":1.0000,"commission":0.0000,`)
+
+    top = ask(`"quantity":50,"commission":1000000`)
+    expect top.contains(
+      `"cost":1000513.0000,"fees":1000001.0000,"commission":1000000.0000,`
+        + `"average_price":20010.2600,`
+    )
+    expect plain.contains(`"is_best":true`) and top.contains(`"is_best":true`)
+  })
+}
+
+test "any other commission is refused, and the member is named" {
+  side = each("buy", "sell")
+  commission = each("null", "-1", "0.00001", "1000000.0001", "1e30", "true", `"free"`, "[]")
+  with_bids(() => {
+    reply = ask("\"side\":\"{side}\",\"quantity\":5,\"commission\":{commission}")
+    expect reply.starts_with(`{"status":"invalid","id":"r1",`) and reply.contains("commission")
+  })
+}
+
 test "when a snapshot races buyers and sellers, each sees one snapshot's fee and its own side" {
   with_bids(() => {
     terms = `"fee":3,"lot":1,"offers":[{"price":7,"shares":9}],"bids":[{"price":20,"shares":9}]`
@@ -578,6 +676,20 @@ test "apps that ask at the same time each get the quote for their own order" {
     for i, reply in replies {
       expect json.parse(reply).at("id").text() == "order-{i}"
       expect reply.contains("\"shares\":{quantities[i]},\"cost\":{2 * quantities[i] + 1}.0000,")
+    }
+  })
+}
+
+test "apps that ask at the same time each pay their own commission" {
+  with_server(() => {
+    _ = publish(snapshot("EAST", `"fee":1,"lot":1,"offers":[{"price":2,"shares":9000000}]`))
+    commissions = [`,"commission":5`, "", `,"commission":7`]
+    replies = simulate(only: [], () => tasks.map_index(3, i => {
+      ask(`"quantity":20000` + commissions[i], "app-{i}")
+    }))
+
+    for i, cost in [40_006, 40_001, 40_008] {
+      expect replies[i].contains("\"cost\":{cost}.0000,\"fees\"")
     }
   })
 }

@@ -4,7 +4,7 @@ import json { Json }
 import shared_state
 import tasks
 import ./board { Board, SharedBoard, View }
-import ./market { Name, Price, Shares, Side }
+import ./market { Fee, Name, Price, Shares, Side }
 import ./order { Budget, Goal, Order }
 import ./quote { Quote, is_best_quote, is_true_quote }
 import ./search { is_quick, search }
@@ -30,6 +30,7 @@ data Request is Json {
   // These are none if they're left out, and some(none) if they're null.
   target: Budget??,
   limit: Price??,
+  commission: Fee??,
 }
 
 data Preview is Json { id: RequestId, quote: Quote, is_best: Bool, stale: List<Name> }
@@ -46,12 +47,16 @@ fn Request.order(self) -> Order fails Invalid {
     fail Invalid { id: @id, message: "limit can't be null: leave it out for no limit" }
   }
 
+  if @commission is some(none) {
+    fail Invalid { id: @id, message: "commission can't be null: leave it out for no commission" }
+  }
+
   goal = match @side {
     :buy => @purchase_goal()
     :sell => @sale_goal()
   }
 
-  Order { goal, limit: @limit else none }
+  Order { goal, limit: @limit else none, commission: @commission else none }
 }
 
 fn Request.purchase_goal(self) -> Goal fails Invalid {
@@ -80,8 +85,8 @@ fn Request.sale_goal(self) -> Goal fails Invalid {
   :sale(quantity, @target else none)
 }
 
-// The order has the request's own side, quantity, budget, target and limit. It lacks a target or a
-// limit only if the request has no such member.
+// The order has the request's own side, quantity, budget, target, limit and commission. It lacks
+// one of the last three only if the request has no such member.
 spec fn Request.asks_for(self, order: Order) -> Bool {
   keeps_limit = if order.limit is some(price) {
     @limit == some(some(price))
@@ -95,7 +100,13 @@ spec fn Request.asks_for(self, order: Order) -> Bool {
     @target is none
   }
 
-  keeps_limit and keeps_target and match order.goal {
+  keeps_commission = if order.commission is some(amount) {
+    @commission == some(some(amount))
+  } else {
+    @commission is none
+  }
+
+  keeps_limit and keeps_target and keeps_commission and match order.goal {
     :quantity(quantity) => @side == :buy and @quantity == quantity and @budget is none
     :budget(budget) => @side == :buy and @budget == budget and @quantity is none
     :sale(quantity, _) => @side == :sell and @quantity == quantity and @budget is none
@@ -103,7 +114,7 @@ spec fn Request.asks_for(self, order: Order) -> Bool {
 }
 
 spec fn Request.is_valid(self) -> Bool {
-  @limit is not some(none) and match @side {
+  @limit is not some(none) and @commission is not some(none) and match @side {
     :buy => (@quantity is none) != (@budget is none) and @target is none
     :sell => @quantity is not none and @budget is none and @target is not some(none)
   }
