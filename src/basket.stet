@@ -219,6 +219,10 @@ pub fn Basket.drop_losses(edit self) {
   if not @order.is_sale() { return }
 
   for at, market in @markets {
+    invariant @cost.units
+      == @portions.sum(portion => @order.cost_of(portion.subtotal.units) + portion.fee.units)
+        + @order.commission_on(old @shares)
+
     if @portions[at].shares > 0 and @portions[at].proceeds() <= 0 {
       @shares -= @portions[at].shares
       @cost += @portions[at].proceeds()

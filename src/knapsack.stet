@@ -55,13 +55,15 @@ pub fn most_shares(basket: Basket) -> Size {
     :quantity(quantity) | :sale(quantity, _) =>
       min(quantity - basket.shares, places.sum(place => basket.room_for(place, max_shares)))
     :budget(budget) => {
-      var cash = basket.cash_left(budget), total = 0
+      available = basket.cash_left(budget)
+      var cash = available, total = 0
       for at, place in places {
-        invariant cash >= 0 and outbuys_all(basket, places[..at], total, budget.units - cash.units)
+        invariant cash >= 0
+          and outbuys_all(basket, places[..at], total, available.units - cash.units)
 
         price = basket.offer(place).price
         shares = min(basket.room_for(place, max_shares), cash.units / price.units)
-        proof keeps_outbuying(basket, places, at, total, budget.units - cash.units, shares)
+        proof keeps_outbuying(basket, places, at, total, available.units - cash.units, shares)
         cash -= price * shares
         total += shares
       }

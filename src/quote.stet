@@ -156,6 +156,17 @@ pub proof fn sale_does_no_harm(quote: Quote, order: Order, markets: [Book]) {
   }
 }
 
+// An investor pays nothing at all for an order that trades nothing. Otherwise, the brokerage gets
+// just the commission that they sent, however many markets there are.
+pub proof fn commission_does_no_harm(quote: Quote, order: Order, markets: [Book]) {
+  require is_true_quote(quote, order, markets)
+  claim if quote.split.is_empty() {
+    quote.net_cost() == 0 and quote.fees == 0
+  } else {
+    quote.net_cost() - quote.split.sum(leg => leg.net_cost()) == (order.commission else 0).units
+  }
+}
+
 pub spec fn are_different(markets: [Book]) -> Bool {
   every i in 0..markets.size {
     every j in 0..i { markets[j].market != markets[i].market }

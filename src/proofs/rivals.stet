@@ -180,7 +180,7 @@ proof fn keeps_outbuying(
   spec price = charge_at(empty, places[at])
 
   require empty.order.goal is :budget(budget)
-    and (budget.units - spent - shares * price < price or every most: Int {
+    and (empty.cash_left(budget).units - spent - shares * price < price or every most: Int {
       if empty.can_add(places[at], most) { most <= shares }
     })
 

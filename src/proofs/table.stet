@@ -84,7 +84,8 @@ spec fn Knapsack.is_table(self, costs: [Int]) -> Bool {
 // This cell is as good as any rival that the pieces can match.
 spec fn Knapsack.is_best_cell(self, costs: [Int], cell: Int, empty: Basket) -> Bool {
   shares = cell * @stride
-  cost = (costs.get(cell) else 0) - if empty.order.is_sale() { sale_surcharge * shares } else { 0 }
+  surcharge = if empty.order.is_sale() { sale_surcharge * shares } else { 0 }
+  cost = (costs.get(cell) else 0) - surcharge + empty.order.commission_on(shares)
   every rival: Basket {
     if is_rival(rival, empty) and @can_match(rival) {
       empty.order.is_as_good(shares, cost, rival.shares, rival.cost.units)
@@ -99,7 +100,10 @@ proof fn sale_cell_wins(table: Knapsack, costs: [Int], empty: Basket, proceeds: 
     0 <= cell < costs.size,
     proceeds.size == costs.size
   require every other, cash in proceeds {
-    cash == sale_surcharge * (other * table.stride) - costs[other] - empty.cost.units
+    cash
+        == sale_surcharge * (other * table.stride) - costs[other] - empty.cost.units - (
+          empty.order.commission_on(empty.shares + other) - empty.order.commission_on(empty.shares)
+        )
       and empty.order.is_as_good(cell, -proceeds[cell], other, -cash)
   }
 
