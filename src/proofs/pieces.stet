@@ -307,6 +307,8 @@ proof fn market_is_cut(
     prove every fill in own.fills { fill.price.units * fill.shares >= 0 }
     earlier = rival.portions[..market].sum(portion => portion.shares)
     least_with_pieces(groups, earlier, group.pieces, own.shares, paid_on(own, rival.order))
+    prove least(now, [], earlier + own.shares)
+      <= least(groups, [], earlier) + paid_on(own, rival.order) + own.fee.units
   }
 }
 
