@@ -71,6 +71,11 @@ def check(quote, order, books):
             shares += fill["shares"]
             cost += sign * fill["shares"] * offer["price"]
 
+    commission = order.get("commission", 0) if shares else 0
+    cost += commission
+    assert quote.get("commission") == (commission if "commission" in order else None)
+    assert quote["fees"] == commission + sum(books[leg["market"]]["fee"] for leg in quote["split"])
+    assert quote[total] > 0 or shares == 0
     assert (quote["shares"], quote[total]) == (shares, sign * cost)
     if "target" in order:
         assert shares <= order["quantity"]
@@ -112,6 +117,8 @@ def try_full_books():
             preview(symbol, {"quantity": quantity}, books)
             preview(symbol, {"budget": quantity * 100, "limit": 100.5}, books)
         preview(symbol, {"budget": 10**12}, books)
+        for goal in [{"quantity": 10**8}, {"budget": 10**12}, {"budget": 2 * 10**6}, {"budget": 1}]:
+            preview(symbol, {**goal, "commission": 10**6}, books)
 
 
 def try_full_bids():
@@ -126,7 +133,8 @@ def try_full_bids():
         books = publish(symbol, lambda: both_sides(most_shares, whole_odds))
         preview(symbol, {"quantity": 10**8}, books)
         for quantity in [100, 2000, 5001, 100_001, 10**8]:
-            for terms in [{}, {"target": quantity * 90, "limit": 100.5}, {"target": 10**12}]:
+            goals = [{}, {"target": quantity * 90, "limit": 100.5}, {"target": 10**12}]
+            for terms in goals + [{**goal, "commission": 10**6} for goal in goals]:
                 reply = preview(symbol, {"side": "sell", "quantity": quantity, **terms}, books)
                 assert reply["is_best"] or quantity > 2000
 
@@ -144,8 +152,9 @@ def try_enough_padding():
     offers = [{"price": 1_999_999.9999, "shares": 100_000}] * 62
     offers += [{"price": 1_999_999.9999, "shares": 10_000}] * 2
     publish("WIDEST", lambda: {"fee": 10**6, "lot": 1, "offers": offers, "bids": offers})
-    for side in [{}, {"side": "sell"}]:
-        datagram = request("WIDEST", {"id": "\x01" * 64, "quantity": 10**8, **side})
+    sides = [{}, {"side": "sell"}]
+    for terms in sides + [{**side, "commission": 10**6} for side in sides]:
+        datagram = request("WIDEST", {"id": "\x01" * 64, "quantity": 10**8, **terms})
         reply = exchange(PREVIEW_PORT, datagram.ljust(20_000))
         assert reply["status"] == "ok", reply
         assert sum(len(leg["fills"]) for leg in reply["quote"]["split"]) == 1024
