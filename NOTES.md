@@ -1,9 +1,10 @@
 # Notes
 
 ## Open questions
-- **Should a sale that doesn't cover its commission be shown?** It's taken not to be. Selling nothing
-  has more proceeds, so rule 13 makes that the best sale, and the quote is empty. A large sale does
-  the same, so proceeds are never negative. The reply doesn't say that the commission was the cause.
+- **Should a sale that doesn't cover its commission be shown?** It's taken not to be. Selling
+  nothing has more proceeds, so by rule 13 that's the best sale, and the quote is empty. A large
+  sale does the same, so proceeds are never negative. The reply doesn't say that the commission was
+  the cause.
 
 ## Rules that must always hold
 1. I'm never shown more shares than an offer holds, or more than I asked for.
@@ -56,6 +57,9 @@ The owner has decided these:
 The spec is silent on these:
 - A `null` quantity or budget counts as missing, in a sale too. A request with several faults is
   told of just one.
+- Money in quotes, such as `"4.95"`, is read as that number, in a commission as anywhere else.
+- A misspelled member is invalid, and the message may suggest the right one. A misspelled
+  `commission` counts as an attempt to send one, so rule 15 doesn't keep that hint from it.
 - A fresh snapshot without `bids` isn't stale to the board, so it keeps its room on a full one.
 - All markets trade in one currency, and nothing is rounded to cents.
 - A stock that no market has sent isn't an error. Its quote is empty, and every market is stale. To

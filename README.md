@@ -63,7 +63,8 @@ a decimal and not as a float. A market's name or a symbol is 1 to 24 of `A-Z 0-9
 | `quantity` | The most shares to buy or sell, up to 100,000,000. A sale always has it. |
 | `budget` | Only for a purchase, in place of `quantity`: up to 1,000,000,000,000 in cash with fees. |
 | `target` | Only for a sale: the cash to raise after fees, in the same range. Leave it out for no target: `null` is invalid. |
-| `limit` | The most to pay for any one share, or the least to accept, before fees. Leave it out for no limit: `null` is invalid. |
+| `limit` | The most to pay for any one share, or the least to accept, before all fees. Leave it out for no limit: `null` is invalid. |
+| `commission` | The brokerage's flat charge for the order, from 0 to 1,000,000. Leave it out for none: `null` is invalid. |
 
 **Pad the request with spaces.** So that a forged request can't flood a stranger, a reply is at most
 three times its request's size. 1,200 bytes is enough for most orders, and 20,000 for any.
@@ -94,8 +95,8 @@ three times its request's size. 1,200 bytes is enough for most orders, and 20,00
 `{"type":"preview","id":"2","symbol":"ACME","side":"sell","quantity":250,"target":1000}` asks how
 many of 250 shares it takes to raise 1,000. Without `target`, it asks what they would bring in.
 
-- The proceeds are the shares at their bids' prices, less one fee for each market that's used. A
-  market is used only if it brings in more than its fee.
+- The proceeds are the shares at their bids' prices, less one fee for each market that's used and
+  any commission. A market is used only if it brings in more than its fee.
 - Without a target, the best split has the most proceeds, and then the fewest shares. So shares stay
   unsold where selling them would bring in nothing more.
 - With a target, it has the fewest shares that raise at least that, and then the most proceeds. If
@@ -118,6 +119,21 @@ bid. If the markets have more than eight whole bids between them, each of those 
   plus the shares that would raise all the markets' fees at the lowest bid.
 
 With high fees, large lots or many large whole bids, that can be a large part of the sale.
+
+#### Commission
+
+Add the account's `"commission":4.95` to a purchase or a sale, and the quote's totals include it.
+The 250 shares of the first example then have `"cost":2538.4500,"fees":8.4500,"commission":4.9500`
+and an average of 10.1538.
+
+- It's charged once for the whole order, however many markets are used. An order that trades nothing
+  pays none. The quote's `commission` is what's charged, and is there only if the request has one.
+- It's one more of the order's fees. `fees` includes it, `cost` is with it, `proceeds` are after it,
+  and `average_price` follows from those.
+- It belongs to no market, so it isn't in any `fee`, `cost` or `proceeds` in `split`.
+- A budget has to cover it, and a target is what's raised after it. So it can change how many shares
+  are traded. The limit is before it.
+- A sale that would bring in no more than the commission sells nothing, and its quote is empty.
 
 ### Snapshots, on `--feed`
 
@@ -144,14 +160,17 @@ least as new is held), `stale`, `from_the_future` (by over a second), `unknown_m
 ### Proved
 
 Of every quote, whether or not it's the best:
-- It's for the request that was sent: its id, stock, side, quantity or budget, target and limit. A
-  request whose limit or target is read as `null` gets no quote.
+- It's for the request that was sent: its id, stock, side, quantity or budget, target, limit and
+  commission. A request whose limit, target or commission is read as `null` gets no quote.
 - It trades no more shares than an offer or a bid holds. It buys none above the limit price, and
   sells none below it. It trades whole lots, and all or none of a whole offer or bid.
+- It charges the commission exactly once if it trades anything, and not at all if it doesn't. Its
+  `fees` are that plus its markets' fees. With no commission in the request, it has no such member.
 - A purchase's cost is exactly its shares at their offers' prices, plus one fee for each market that
-  it buys on. The average price is that cost for each share, rounded up.
+  it buys on and the commission. The average price is that cost for each share, rounded up.
 - A sale's proceeds are exactly its shares at their bids' prices, less one fee for each market that
-  it sells on, and each of those brings in more than its fee. The average is rounded down.
+  it sells on and the commission. Each of those markets brings in more than its fee, and if anything
+  is sold, the proceeds are above 0. The average is rounded down.
 - It never exceeds the quantity or the budget, and what's filled and what's left add up to that.
   With a target, the shortfall is exactly what the proceeds lack.
 - It uses only the held snapshots of that stock that were within `--max-age` when the request was
@@ -199,7 +218,9 @@ JSON, HMAC, command line and shared state.
   updates don't make its memory grow (test/full_board.py), and the defaults of 250,000 and 5s.
   The memory of a full board was measured by hand.
 - Recognizing a request by its `type`, the members' names and ranges, and the refusals' messages.
-  That includes reading a `null` limit, target, side or `bids` as different from a missing one.
+  That includes reading a `null` limit, target, commission, side or `bids` as different from a
+  missing one.
+- That an order with no commission gets just the reply that it did before there were commissions.
 - That the board which the feed changes is the one that later previews read.
 - That a reply is sent, and to the right sender, even when apps and the feed race.
 - That no reply on the previews' port depends on the key. The limits in package.stet also keep the
@@ -211,4 +232,4 @@ JSON, HMAC, command line and shared state.
   limits as purchases.
 
 The search is also compared with a list of every split, on generated purchases and sales with small
-and large lots, and the board with a plain list of snapshots.
+and large lots, with and without a commission, and the board with a plain list of snapshots.
