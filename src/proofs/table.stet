@@ -100,10 +100,8 @@ proof fn sale_cell_wins(table: Knapsack, costs: [Int], empty: Basket, proceeds: 
     0 <= cell < costs.size,
     proceeds.size == costs.size
   require every other, cash in proceeds {
-    cash
-        == sale_surcharge * (other * table.stride) - costs[other] - empty.cost.units - (
-          empty.order.commission_on(empty.shares + other) - empty.order.commission_on(empty.shares)
-        )
+    commission = if other > 0 { empty.commission_due().units } else { 0 }
+    cash == sale_surcharge * (other * table.stride) - costs[other] - commission - empty.cost.units
       and empty.order.is_as_good(cell, -proceeds[cell], other, -cash)
   }
 
