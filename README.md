@@ -178,9 +178,9 @@ Of every quote, whether or not it's the best:
   that had no such snapshot, or for a sale, had one without `bids`.
 
 When `is_best` is true, no legal split is better, by the rules above for purchases and sales. So
-such a sale has a shortfall only if no split reaches the target. That proof covers the table of
-least costs, and which of its cells is chosen. Reading the split back out of the table is **checked
-on every call**, and a split that didn't come to that cell's shares and money would get no reply.
+such a sale has a shortfall only if no split reaches the target. The proof covers finding the best
+number of shares and their cost or proceeds. That the chosen trades come to those totals is
+**checked on every call**, and if they didn't, the request would get no reply.
 
 Of the feed:
 - Only a datagram that's signed with `FEED_KEY` gets a receipt or changes the board. A preview
@@ -188,15 +188,14 @@ Of the feed:
 - A valid, signed snapshot is stored just as it was sent, unless its market is unknown, it's too old
   or too far ahead, one at least as new is in use, or the board is full. The receipt says which.
 - When a snapshot gets `full`, the board is at its capacity and every snapshot on it is fresh at
-  that moment, even if the clock was set back. To skip most rows, the board keeps the span of times
-  in each shard. Working that span out again is **checked on every call**, and if it missed a row,
-  the snapshot would get no receipt.
+  that moment, even if the clock was set back. One step of the search for stale snapshots is
+  **checked on every call**, and if it went wrong, the new snapshot would get no receipt.
 - A stored snapshot is the one that's then in use, even if it has no offers. Every other market and
   stock keeps the one that it had in use, and a late or repeated snapshot never replaces that.
 
 Of the replies:
-- A request that's recognized and valid gets a quote, or `busy` if it's a large order. The JSON
-  that's sent holds that reply, unless the request was too short for it.
+- Once a datagram has been read as a valid preview, the answer is a quote, or `busy` if it's a large
+  order. The reply says just that, unless the request had too little padding for it.
 - The reply to a preview is at most three times the size of its request, and the server sends
   nothing but its answers to datagrams.
 
@@ -214,15 +213,19 @@ JSON, HMAC, command line and shared state.
   no more than is said above. Examples cover the other improvements.
 - The same for a sale: generated ones never do worse than taking the highest bids first, and are off
   by no more than is said above.
-- That a full board refuses snapshots and drops stale ones without slowing the server down, that
-  updates don't make its memory grow (test/full_board.py), and the defaults of 250,000 and 5s.
-  The memory of a full board was measured by hand.
+- That a full board refuses snapshots and drops stale ones without slowing the server down, and that
+  updates don't make its memory grow (test/full_board.py). Those tests use tiny snapshots that keep
+  their size, and only a small part of the largest board goes stale at once. The memory of a full
+  board was measured by hand. REVIEWS.md has cases that take more memory, and one that pauses the
+  server.
+- The defaults of 250,000 snapshots and 5s.
 - Recognizing a request by its `type`, the members' names and ranges, and the refusals' messages.
   That includes reading a `null` limit, target, commission, side or `bids` as different from a
   missing one.
 - That an order with no commission gets just the reply that it did before there were commissions.
 - That the board which the feed changes is the one that later previews read.
-- That a reply is sent, and to the right sender, even when apps and the feed race.
+- That each datagram reaches the proved code just as it arrived, and that its own reply is sent, to
+  the right sender, even when apps and the feed race.
 - That no reply on the previews' port depends on the key. The limits in package.stet also keep the
   key's text from that code.
 - The largest books and orders, the padding that they need, junk, and a flood (test/largest.py).
