@@ -246,6 +246,46 @@ test "an invalid request is refused with its id and the reason" {
   })
 }
 
+test "a request that repeats a member is refused with its id, and the member is named" {
+  (terms, member) = each(
+    (`"quantity":5,"limit":9,"limit":11`, "limit"),
+    (`"quantity":5,"quantity":5`, "quantity"),
+    (`"quantity":null,"quantity":5`, "quantity"),
+    (`"quantity":5,"limit":9,"\u006cimit":11`, "limit"),
+    (`"quantity":5,"limit":{"most":9,"most":11}`, "limit"),
+    (`"budget":5,"budget":6`, "budget"),
+    (`"side":"sell","quantity":5,"side":"buy"`, "side"),
+    (`"side":"sell","quantity":5,"target":1,"target":2`, "target"),
+    (`"quantity":5,"commission":1,"commission":2`, "commission"),
+    (`"quantity":5,"symbol":"BOLT"`, "symbol"),
+    (`"quantity":5,"type":"preview"`, "type"),
+    (`"quantity":5,"id":"r1"`, "id"),
+    (`"quantity":5,"note":1,"note":1`, "note"),
+  )
+  with_server(() => {
+    reply = ask(terms)
+    expect reply.starts_with(`{"status":"invalid","id":"r1",`)
+    expect json.parse(reply).at("message").text().contains("\"{member}\"")
+  })
+}
+
+test "the last of a repeated type or id counts" {
+  with_server(() => {
+    expect ask(`"quantity":5,"id":"r2"`).starts_with(`{"status":"invalid","id":"r2",`)
+    expect ask(`"quantity":5,"type":"receipt"`) == ""
+    late = `{"type":"receipt","id":"r1","symbol":"ACME","quantity":5,"type":"preview"}`
+    expect send("app", preview_port, late.pad_end(1200))
+      .starts_with(`{"status":"invalid","id":"r1",`)
+  })
+}
+
+test "a request is refused however deeply it's nested" {
+  with_server(() => {
+    nested = "[".repeat(200) + "]".repeat(200)
+    expect ask("\"quantity\":{nested}").starts_with(`{"status":"invalid","id":"r1",`)
+  })
+}
+
 // The market of the next few tests, which has shares on both sides of a limit of 11.
 fn publish_two_prices() {
   terms = `"fee":1,"lot":1,"offers":[{"price":10,"shares":30},{"price":12,"shares":500}]`
@@ -605,6 +645,8 @@ test "a datagram that isn't a request gets no reply, and nor does a reply" {
     strays: List<Text> = [
       "hello",
       "[]",
+      `{"id":"1","id":"1"}`,
+      `{"type":"preview","id":"1","id":"1"`,
       ask(`"quantity":1`),
       ask(`"quantity":0`),
       signed(snapshot("EAST", no_offers)),
