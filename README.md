@@ -48,15 +48,16 @@ Nothing is encrypted, so keep both ports on a private network.
 
 ## The protocol
 
-Each message is one datagram of JSON, and an unknown member makes it invalid. If no reply comes,
-send it again, which is always safe. Money is a number with up to four decimal places, so read it as
-a decimal and not as a float. A market's name or a symbol is 1 to 24 of `A-Z 0-9 . - / _`.
+Each message is one datagram of JSON, and an unknown or repeated member makes it invalid. If no
+reply comes, send it again, which is always safe. Money is a number with up to four decimal places,
+so read it as a decimal and not as a float. A market's name or a symbol is 1 to 24 of
+`A-Z 0-9 . - / _`.
 
 ### Previews, on `--listen`
 
 | Member | |
 |-|-|
-| `type` | `"preview"`. A datagram gets no reply if it lacks this, isn't JSON or repeats a member. |
+| `type` | `"preview"`. A datagram gets no reply if it lacks this or isn't JSON. |
 | `id` | A string of 1 to 64 bytes, which the reply repeats. |
 | `symbol` | The stock. |
 | `side` | `"buy"`, as when it's left out, or `"sell"`. Anything else is invalid, even `null`. |
@@ -65,6 +66,9 @@ a decimal and not as a float. A market's name or a symbol is 1 to 24 of `A-Z 0-9
 | `target` | Only for a sale: the cash to raise after fees, in the same range. Leave it out for no target: `null` is invalid. |
 | `limit` | The most to pay for any one share, or the least to accept, before all fees. Leave it out for no limit: `null` is invalid. |
 | `commission` | The brokerage's flat charge for the order, from 0 to 1,000,000. Leave it out for none: `null` is invalid. |
+
+If `type` or `id` is repeated, its last value counts. So a datagram whose last `type` is `"preview"`
+gets `invalid` with its last `id`, and one whose last `type` is anything else gets no reply.
 
 **Pad the request with spaces.** So that a forged request can't flood a stranger, a reply is at most
 three times its request's size. 1,200 bytes is enough for most orders, and 20,000 for any.

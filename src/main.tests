@@ -251,7 +251,7 @@ test "a request that repeats a member is refused with its id, and the member is 
     (`"quantity":5,"limit":9,"limit":11`, "limit"),
     (`"quantity":5,"quantity":5`, "quantity"),
     (`"quantity":null,"quantity":5`, "quantity"),
-    (`"quantity":5,"limit":9,"\u006cimit":11`, "limit"),
+    (`"quantity":5,"limit":9,"\u006cimit":11`, `\x5cu006cimit`),  // as it was spelled
     (`"quantity":5,"limit":{"most":9,"most":11}`, "limit"),
     (`"budget":5,"budget":6`, "budget"),
     (`"side":"sell","quantity":5,"side":"buy"`, "side"),

@@ -16,6 +16,10 @@ const deadline = 1s
 // someone else. An app earns a longer reply by padding its request with spaces.
 const max_amplification = 3
 
+// Any JSON can say that it's a request, and then be told what's wrong with it. The last value of a
+// repeated member counts.
+const any_json = json.Options { allow_duplicates: true, keep_deeper_raw: true }
+
 type RequestId = Text where 1 <= it.size <= 64
 type Kind is Json = preview
 
@@ -196,7 +200,7 @@ pub fn answer(datagram: [u8]) -> Text? {
       }
   }
 
-  message = json.parse(datagram) catch _ { return none }
+  message = json.parse_with(datagram, any_json) catch _ { return none }
   if message.at("type").as_text() != "preview" { return none }
 
   id = RequestId.of(message.at("id").as_text() else "")
