@@ -257,6 +257,28 @@ test "a large order is filled if that takes several whole offers together" {
   expect totals(quantity(900_000), [offering(blocks)]) == (900_000, 9_018_000)
 }
 
+test "a large purchase takes several large lots together, if that avoids dear shares" {
+  shares = offering([offer(30_000, 10), offer(100_000, 20)])
+  lots = offering([offer(100_000, 10.01)], lot: 100_000)
+  markets = [shares, shares, lots, lots]
+  expect totals(quantity(210_000), markets) == (210_000, 2_102_000)
+  expect totals(quantity(260_000), markets) == (260_000, 2_602_000)
+  expect totals(budget(2_102_000), markets) == (210_000, 2_102_000)
+}
+
+test "a large purchase doesn't take a dear whole offer just to fill its last shares" {
+  markets = [
+    offering([offer(140_000, 10), whole(80_100, 20)]),
+    offering([offer(50_000, 10), whole(200_000, 20)], fee: 1, lot: 100),
+    offering([offer(30_000, 10), offer(140_000, 20)], lot: 100),
+  ]
+  basket = search(quantity(460_050), markets).basket
+  expect (basket.shares, basket.cost) == (460_050, 7_001_501)
+  expect basket.portions.map(portion => portion.fills.map(fill => fill.shares))
+    == [[139_950, 0], [50_000, 200_000], [30_000, 40_100]]
+  expect totals(quantity(460_100), markets) == (460_100, 7_002_001)
+}
+
 test "a large order doesn't pay a fee that outweighs the saving" {
   markets = [offering([offer(50_000, 0.99)], fee: 1000), offering([offer(9_000_000, 1)])]
   expect large_totals(quantity(1_000_000), markets) == (1_000_000, 1_000_000)
