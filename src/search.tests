@@ -222,6 +222,68 @@ test "with up to eight whole offers, a large order misses less than a lot and wh
   }
 }
 
+// Offers of at most eight blocks between them, which are whole offers and lots of any size but 1,
+// 10 and 100. Prices are often tied, close or far apart, and a few shares can be all that a market
+// has.
+fn book_of_few_blocks(edit rng: random.Rng) -> List<Book> {
+  var markets = List<Book>(), blocks_left = 8
+  for _ in 0..2 + rng.below(5) {
+    lot = [1, 1, 10, 100, 100, 2 + rng.below(98), 101 + rng.below(2000)][rng.below(7)]
+    var offers = List<Offer>()
+    for _ in 0..1 + rng.below(3) {
+      price = Money.units(100 * [1000, 1000, 1001, 1100, 1999, 2000][rng.below(6)])
+      is_whole = rng.below(4) == 0
+      lots = 1 + rng.below(if lot is 1 | 10 | 100 { [150, 3000][rng.below(2)] / lot } else { 3 })
+      blocks = if is_whole { 1 } else if lot is 1 | 10 | 100 { 0 } else { lots }
+      if blocks > blocks_left { continue }
+
+      blocks_left -= blocks
+      spare = if is_whole { 0 } else { rng.below(2) * rng.below(lot) }
+      offers.push(Offer { price, shares: lots * lot + spare, whole: is_whole })
+    }
+
+    markets.push(offering(offers, fee: Money(rng.below(2) * rng.below(30)), lot))
+  }
+
+  markets
+}
+
+// A small limit on work sends the order down the path for large ones. The exact search is proved to
+// be the best.
+fn expect_near_best(order: Order, markets: [Book]) {
+  prices = markets.flat_map(market => market.offers.map(offer => offer.price)).sorted()
+  fees = markets.sum(market => market.fee)
+  best = search(order, markets)
+  expect best.is_best
+  for max_work in [0, 20_000] {
+    rough = search(order, markets, max_work).basket
+    missed = best.basket.shares - rough.shares
+    if order.goal is :budget(_) {
+      expect prices[0] * missed < prices[0] * 100 + fees
+    } else {
+      expect missed < 100
+      least = search(Order { ..order, goal: :quantity(max(rough.shares, 1)) }, markets)
+      expect least.is_best
+      expect rough.cost <= least.basket.cost + fees + prices[prices.size - 1] * 100
+    }
+  }
+}
+
+test "with up to eight blocks, a large purchase is within 100 shares and the fees of the best" (
+  seed: u64,
+) {
+  var rng = random.new(seed)
+  for _ in 0..10 {
+    markets = book_of_few_blocks(edit rng)
+    shares = 1 + rng.below(markets.sum(market => market.offers.sum(offer => offer.shares)))
+    limit: Price? = if rng.below(4) == 0 { 19.99 } else { none }
+    commission = random_commission(edit rng)
+    for order in [quantity(shares, limit), budget(Money(13 * shares), limit)] {
+      expect_near_best(with_commission(order, commission), markets)
+    }
+  }
+}
+
 test "millions of shares are searched exactly if they come in large lots" {
   markets = [
     offering([offer(4_000_000, 1)], lot: 1_000_000),
