@@ -27,6 +27,8 @@
 13. When my sale is called best, no other split is better.
 14. I pay my commission exactly once if my order trades anything, and not at all if it doesn't.
 15. If I send no commission, my reply is just what it was before there were commissions.
+16. With at most eight blocks on offer, my purchase is within README.md's bounds on its shares and
+    its cost, even when `is_best` is false.
 
 ## Other rules
 The owner has decided these:
@@ -40,8 +42,9 @@ The owner has decided these:
 - The best sale has the most proceeds, and then the fewest shares. If its target can be reached, it
   has the fewest shares that reach it, and then the most proceeds.
 - A large order takes about 20 ms, or up to 30 ms for the hardest, and gets a good split with
-  `is_best` false. With many whole offers or bids, that can be much worse than the best. Sales and
-  purchases have the same limit on work. Don't raise it.
+  `is_best` false. With more than eight blocks, that can be much worse than the best, and with more
+  than eight whole offers or bids, it may miss much that could be filled. Sales and purchases have
+  the same limit on work. Don't raise it.
 - A large sale is never worse than taking the highest bids first. That goes down the bids by price,
   with ties in the order of `--market` and then of the snapshot, selling all that fits to each. It
   stops at the first lot or whole bid that reaches the target. A market that doesn't bring in more

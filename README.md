@@ -89,6 +89,13 @@ three times its request's size. 1,200 bytes is enough for most orders, and 20,00
   available. If the markets have at most eight whole offers between them, the quote misses fewer
   shares than the largest lot, plus for a budget what all their fees would buy. With more whole
   offers, there's no such limit.
+- A *block* is a whole offer, or one lot of any size but 1, 10 or 100. If the fresh markets offer at
+  most eight blocks between them, then even when `is_best` is false:
+  - The quote misses fewer than 100 shares, plus for a budget what all the markets' fees would buy.
+  - A purchase by quantity costs at most the least for its shares, plus all the markets' fees and
+    100 shares at the highest price on offer.
+
+  **With more than eight blocks, the cost has no bound.**
 - `cost` includes fees. So does `average_price`, which is rounded up, and missing if nothing is
   bought. A budget's quote has `unspent_budget` in place of `unfilled_shares`.
 - A fill's `offer` is that offer's position in its market's snapshot, from 0.
@@ -213,8 +220,8 @@ JSON, HMAC, command line and shared state.
 
 - That `is_best` is true for a quantity of up to 2,000, and which orders count as large.
 - How good a split is when `is_best` is false, or that it buys anything at all. Generated orders
-  never do worse than taking the cheapest offers first, and with up to eight whole offers they miss
-  no more than is said above. Examples cover the other improvements.
+  never do worse than taking the cheapest offers first, and with up to eight whole offers or blocks
+  they keep to the bounds above. Examples cover the other improvements.
 - The same for a sale: generated ones never do worse than taking the highest bids first, and are off
   by no more than is said above.
 - That a full board refuses snapshots and drops stale ones without slowing the server down, and that

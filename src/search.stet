@@ -1,5 +1,6 @@
 // Chooses which offers or bids an order takes. `Order.is_as_good` says which split is the best.
 import ./basket { Basket }
+import ./blocks { block_sweep }
 import ./knapsack { Knapsack, most_shares }
 import ./market { Book }
 import ./order { Order }
@@ -25,7 +26,7 @@ pub fn search(order: Order, markets: [Book], max_work: Int = knapsack.max_work) 
   improved = refine(improved_sweep(empty), max_work / 2)
   var best = if improved.is_better_than(plain) { improved } else { plain }
 
-  combined = combined_sweep(empty)
+  combined = block_sweep(empty) else combined_sweep(empty)
   if combined.is_better_than(best) { best = refine(combined, max_work / 2) }
 
   // A sale may not cover its commission. That's told last, since a sweep that doesn't can be

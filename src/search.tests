@@ -461,6 +461,22 @@ test "no kind of full book takes a large order past its limit on work" {
   }
 }
 
+// All 256 combinations of blocks fit in these orders, and the rest comes in lots of every round
+// size.
+test "eight blocks on full books don't take a large purchase past its limit on work" {
+  var markets = full_books(smallest: each(101, 10_001), wholes: 0)
+  for at, edit market in markets { market.lot = [1, 10, 100][at % 3] }
+
+  markets[15] = each(
+    offering(List.filled_by(8, at => whole(1001 + at, 10))),
+    offering([offer(8008, 10)], lot: 1001),
+  )
+  shares = each(20_001, 500_001, 5_000_001, 100_000_000)
+  for order in [quantity(shares), budget(Money(10 * shares))] {
+    expect search_within(135, order, markets).0 > 0
+  }
+}
+
 // The server answers these on the thread that also takes the feed's snapshots.
 test "an order that counts as quick takes a small part of that work" {
   markets = each([offering([offer(100_000_000, 2)])], full_books(smallest: 1, wholes: 1))

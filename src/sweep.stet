@@ -2,8 +2,8 @@
 import ./basket { Basket, Place }
 import ./market { Money, Offer, max_shares }
 
-// Each whole offer that's tried in every combination doubles the number of sweeps.
-const max_combined = 8
+// Each block that's tried in every combination doubles the number of sweeps.
+pub const max_combined = 8
 
 pub spec fn charge_at(basket: Basket, place: Place) -> Int {
   market = basket.markets.get(place.market) else return 0
@@ -109,7 +109,7 @@ fn Leader.consider(edit self, take sequence: List<Place>) {
 }
 
 // The fewest shares that can be traded with an offer.
-fn step_at(basket: Basket, place: Place) -> Size {
+pub fn step_at(basket: Basket, place: Place) -> Size {
   offer = basket.offer(place)
   if offer.whole { offer.shares } else { basket.markets[place.market].lot }
 }
@@ -150,6 +150,14 @@ pub fn improved_sweep(take empty: Basket) -> Basket {
   leader.basket
 }
 
+// Returns every way to choose some of the blocks. The first is to choose none.
+pub fn combinations(blocks: [Place]) -> List<List<Place>> {
+  var all: List<List<Place>> = [[]]
+  for block in blocks { all += all.map(chosen => chosen + [block]) }
+
+  all
+}
+
 // Several whole offers may fit an order together, though none of them helps alone. So this tries
 // every combination of the largest ones, and fills the rest of the order best price first.
 pub fn combined_sweep(take empty: Basket) -> Basket {
@@ -161,11 +169,8 @@ pub fn combined_sweep(take empty: Basket) -> Basket {
   blocks.truncate(max_combined)
   others = by_price.filter(place => not blocks.has(place))
 
-  var combinations: List<List<Place>> = [[]]
-  for block in blocks { combinations += combinations.map(chosen => chosen + [block]) }
-
   var leader = Leader { sequence: others, basket: sweep(empty, others) }
-  for chosen in combinations[1..] { leader.consider(chosen + others) }
+  for chosen in combinations(blocks)[1..] { leader.consider(chosen + others) }
 
   leader.basket
 }
