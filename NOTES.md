@@ -1,10 +1,7 @@
 # Notes
 
 ## Open questions
-- **Should a sale that doesn't cover its commission be shown?** It's taken not to be. Selling
-  nothing has more proceeds, so by rule 13 that's the best sale, and the quote is empty. A large
-  sale does the same, so proceeds are never negative. The reply doesn't say that the commission was
-  the cause.
+None.
 
 ## Rules that must always hold
 1. I'm never shown more shares than an offer holds, or more than I asked for.
@@ -55,6 +52,9 @@ The owner has decided these:
 - Of two snapshots with the same `as_of`, the first is used, even if their offers or bids differ.
 - A split may pass over a cheaper offer on the same market. Lots apply to each offer, so a whole
   offer of 150 shares on a market with lots of 100 is never taken.
+- An invalid snapshot leaves the market's last one in use until that goes stale, as a lost one does.
+- A sale that doesn't cover its commission sells nothing, and the reply gives no reason.
+- Under overload, an order of 1,000 shares on deep books may get `busy`.
 - The feed signs its snapshots. Previews have no sign-in or rate limit, since the ports are private.
 
 The spec is silent on these:
@@ -68,7 +68,6 @@ The spec is silent on these:
 - A stock that no market has sent isn't an error. Its quote is empty, and every market is stale. To
   say that it has nothing on offer, a market sends a snapshot with no offers.
 - After a restart, every market is stale until its next snapshot.
-- An invalid snapshot leaves the market's last one in use until that goes stale.
 - If the server's clock is set back, a snapshot that's now over a second ahead counts as stale, and
   any fresh one replaces it.
 - When a full board needs room, it drops all of its stale snapshots. They don't come back into use
