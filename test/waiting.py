@@ -1,0 +1,46 @@
+#!/usr/bin/env python3
+"""Sends the built server more large orders than it can work out, and checks their prices' age."""
+import json
+from collections import Counter
+from datetime import datetime
+
+from harness import MARKETS, evenly, preview, running, snapshot
+
+# What it may take to work out one quote and deliver it. That's about 20 ms on an idle machine, and
+# an order's wait is about 700 ms.
+ONE_QUOTE = 0.25
+
+
+def check_ages(timed_replies, max_age):
+    """Returns the previews' replies, each with its time from the first reply."""
+    replies = [(at, json.loads(reply)) for at, reply in timed_replies]
+    previews = [(at, reply) for at, reply in replies if "id" in reply]
+    ages = []
+    for at, reply in previews:
+        assert reply["status"] in ["ok", "busy"], reply
+        legs = reply["quote"]["split"] if reply["status"] == "ok" else []
+        ages += [at - datetime.fromisoformat(leg["as_of"]).timestamp() for leg in legs]
+
+    statuses = Counter(reply["status"] for _, reply in previews)
+    print(f"{dict(statuses)}, and the oldest snapshot was {max(ages) * 1000:.0f} ms old")
+    assert max(ages) <= max_age + ONE_QUOTE
+    return [(at - replies[0][0], reply) for at, reply in previews]
+
+
+def try_steady_overload():
+    """The feed stops with the orders, so the last second's orders outlive its snapshots."""
+    with running("250ms") as server:
+        feed = evenly(server.feed, 1600, 8, lambda n: snapshot(MARKETS[n % 16], "ACME"))
+        order = {"quantity": 100_001}
+        orders = evenly(server.app, 500, 8, lambda n: preview(n, "ACME", order, 20_000))
+        replies = check_ages(server.play(feed, orders), 0.25)
+
+    assert any(reply["status"] == "busy" for _, reply in replies)
+    quoted = [(at, reply) for at, reply in replies if reply["status"] == "ok"]
+    assert {int(at) for at, reply in quoted if reply["quote"]["shares"]} >= set(range(8))
+
+    late = [reply for at, reply in quoted if not reply["quote"]["split"] and at > 8]
+    assert late and late[-1]["stale"] == MARKETS
+
+
+try_steady_overload()
