@@ -1,6 +1,7 @@
 #!/usr/bin/env python3
 """Sends the built server more large orders than it can work out, and checks their prices' age."""
 import json
+import random
 from collections import Counter
 from datetime import datetime
 
@@ -43,4 +44,31 @@ def try_steady_overload():
     assert late and late[-1]["stale"] == MARKETS
 
 
+def try_drawn_overload(seed):
+    """Orders of every kind wait, while each market sends at its own pace and then falls silent."""
+    rng = random.Random(seed)
+    max_age_ms = rng.randint(50, 250)
+
+    def order(n):
+        shares = rng.choice([1, 1000, rng.randint(20_000, 130_000), rng.randint(20_000, 130_000)])
+        sale = {"side": "sell", "quantity": shares}
+        purchases = [{"quantity": shares}, {"budget": 10 * shares}]
+        sales = [sale, {**sale, "target": 9 * shares}]
+        return preview(n, "ACME", rng.choice(purchases + sales), 20_000)
+
+    def feed(market):
+        rate, seconds = rng.randint(5, 100), rng.uniform(1, 3)
+        return evenly(server.feed, rate, seconds, lambda _: snapshot(market, "ACME"))
+
+    with running(f"{max_age_ms}ms") as server:
+        orders = evenly(server.app, rng.randint(800, 1200), 2, order)
+        replies = check_ages(server.play(*map(feed, MARKETS), orders), max_age_ms / 1000)
+
+    for _, reply in replies:
+        if reply["status"] == "ok":
+            assert not {leg["market"] for leg in reply["quote"]["split"]} & set(reply["stale"])
+
+
 try_steady_overload()
+for seed in range(3):
+    try_drawn_overload(seed)
