@@ -26,6 +26,7 @@ None.
 15. If I send no commission, my reply is just what it was before there were commissions.
 16. With at most eight blocks on offer, my purchase is within README.md's bounds on its shares and
     its cost, even when `is_best` is false.
+17. However long my order waits, it isn't quoted from a snapshot that went stale meanwhile.
 
 ## Other rules
 The owner has decided these:
@@ -58,6 +59,8 @@ The owner has decided these:
 - The feed signs its snapshots. Previews have no sign-in or rate limit, since the ports are private.
 
 The spec is silent on these:
+- A large order gets `busy` if its turn hasn't come after a second. One whose turn has come is
+  finished, so its quote can arrive just after that. There's a turn for each core.
 - A `null` quantity or budget counts as missing, in a sale too. A request with several faults is
   told of just one.
 - Money in quotes, such as `"4.95"`, is read as that number, in a commission as anywhere else.

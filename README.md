@@ -80,6 +80,9 @@ three times its request's size. 1,200 bytes is enough for most orders, and 20,00
 | `invalid` | `message` says what's wrong. |
 | `busy` | A large order couldn't be worked out within a second. Try later. |
 
+A large order may wait up to a second for its turn, and is then quoted from the snapshots that are
+fresh at that moment. So none is older than `--max-age` plus the time to work out that one quote.
+
 #### Purchases
 
 - The split has the most shares that can be had, at the least cost for that many. That's a knapsack
@@ -184,9 +187,10 @@ Of every quote, whether or not it's the best:
   is sold, the proceeds are above 0. The average is rounded down.
 - It never exceeds the quantity or the budget, and what's filled and what's left add up to that.
   With a target, the shortfall is exactly what the proceeds lack.
-- It uses only the held snapshots of that stock that were within `--max-age` when the request was
-  taken up: their offers for a purchase, and their bids for a sale. It names exactly the markets
-  that had no such snapshot, or for a sale, had one without `bids`.
+- It uses only the held snapshots of that stock that were within `--max-age` when the clock was read
+  for it: their offers for a purchase, and their bids for a sale. It names exactly the markets that
+  had no such snapshot, or for a sale, had one without `bids`. A large order's search reads the
+  clock after its turn has come. That it doesn't wait again after that is only tested.
 
 When `is_best` is true, no legal split is better, by the rules above for purchases and sales. So
 such a sale has a shortfall only if no split reaches the target. The proof covers finding the best
@@ -229,6 +233,8 @@ JSON, HMAC, command line and shared state.
   their size, and only a small part of the largest board goes stale at once. The memory of a full
   board was measured by hand. REVIEWS.md has cases that take more memory, and one that pauses the
   server.
+- That under overload, quotes keep coming, and none cites a snapshot that went stale while its order
+  waited (test/waiting.py).
 - The defaults of 250,000 snapshots and 5s.
 - Recognizing a request by its `type`, the members' names and ranges, and the refusals' messages.
   That includes reading a `null` limit, target, commission, side or `bids` as different from a

@@ -2,6 +2,7 @@
 import cli
 import io
 import net
+import semaphore
 import serving
 import settings
 import shared_state
@@ -9,7 +10,7 @@ import tasks
 import ./board { Markets, MaxAge, SharedBoard }
 import ./datagrams
 import ./feed
-import ./preview
+import ./preview { Turns }
 
 // Anyone who sees one signed snapshot can guess at the key for as long as they like.
 const min_key_size = 16
@@ -37,6 +38,9 @@ claim before board.new(markets, max_age) {
   }
 }
 
+// A large order reads the clock and the board once its wait is over.
+claim before preview.Request.large_preview(_, _) inside semaphore.with_permit { true }
+
 // Nothing is sent but the answer to a datagram.
 claim before Udp.reply(_, _, bytes) {
   (any preview.answer(_) returned some(reply) { bytes == reply.bytes })
@@ -55,7 +59,7 @@ fn main() -> u8 {
   preview_socket = net.listen_udp(options.listen.host, options.listen.port)
   feed_socket = net.listen_udp(options.feed.host, options.feed.port)
   Console.line("ready")
-  with SharedBoard = board.new(options.market, options.max_age) {
+  with SharedBoard = board.new(options.market, options.max_age), Turns = preview.turns() {
     was_told_to_stop = tasks.cancel_when(
       () => {
         // If either socket fails, the other is given up too.

@@ -1,6 +1,7 @@
 // The app's side of the protocol. Each datagram is an order, and is answered with a quote.
 import cores
 import json { Json }
+import semaphore { Semaphore }
 import shared_state
 import tasks
 import ./board { Board, SharedBoard, View }
@@ -9,8 +10,15 @@ import ./order { Budget, Goal, Order }
 import ./quote { Quote, is_best_quote, is_true_quote }
 import ./search { is_quick, search }
 
-// A reply that took longer would show old prices, and the app may have given up on it.
-const deadline = 1s
+// The app may have given up on an order that waited longer. A search that has begun is finished,
+// since under overload every order's turn comes at the last moment.
+const max_wait = 1s
+
+// Large orders wait here for a thread, and not in `cores.compute`, whose work can't read the board
+// when its turn comes.
+pub shared port Turns = Semaphore
+
+pub fn turns() -> Semaphore { Semaphore.new(cores.count()) }
 
 // A sender's address can be forged, so a long reply to a short request could be used to flood
 // someone else. An app earns a longer reply by padding its request with spaces.
@@ -137,6 +145,43 @@ fn Preview.new(id: RequestId, order: Order, view: View) -> Preview {
   Preview { id, quote: Quote(found.basket), is_best: found.is_best, stale: view.stale }
 }
 
+// Returns none for a large order.
+fn Request.quick_preview(self, order: Order) -> Preview? {
+  claim if result is some(preview) {
+    preview.id == @id
+      and any Board.view(_, symbol, side, now) returned view {
+        symbol == @symbol
+          and side == @side
+          and Clock.now returned now
+          and preview.is_true(order, view)
+      }
+  } else {
+    is_quick returned false
+  }
+
+  view = shared_state.read(SharedBoard, board => board.view(@symbol, @side, Clock.now()))
+  if is_quick(order, view.fresh) { Preview(@id, order, view) } else { none }
+}
+
+// A long search runs on another thread, so that it holds up neither the feed nor small orders.
+// Returns none if it's canceled.
+fn Request.large_preview(self, order: Order) -> Preview? {
+  claim if result is some(preview) {
+    preview.id == @id
+      and any Board.view(_, symbol, side, now) returned view {
+        symbol == @symbol
+          and side == @side
+          and Clock.now returned now
+          and preview.is_true(order, view)
+      }
+  }
+
+  view = shared_state.read(SharedBoard, board => board.view(@symbol, @side, Clock.now()))
+  preview = cores.compute(() => Preview(@id, order, view))
+  prove if preview is some(made) { made.id == @id and made.is_true(order, view) }
+  preview
+}
+
 fn Request.reply(self) -> Reply {
   // A quote is true to this request, and to the board as it stands when the clock is read.
   claim if result is :ok(preview) {
@@ -158,12 +203,16 @@ fn Request.reply(self) -> Reply {
   }
 
   order = @order() catch invalid { return :invalid(invalid) }
-  view = shared_state.read(SharedBoard, board => board.view(@symbol, @side, Clock.now()))
-  if is_quick(order, view.fresh) { return :ok(Preview(@id, order, view)) }
+  if @quick_preview(order) is some(preview) { return :ok(preview) }
 
-  // A long search waits for another thread, so that it holds up neither the feed nor small orders.
-  preview = tasks.limit_waits(deadline, () => cores.compute(() => Preview(@id, order, view)))
-  prove if preview is some(made) { made.id == @id and made.is_true(order, view) }
+  preview = semaphore.with_permit(
+    Turns,
+    max_wait,
+    () => @large_preview(order),
+  ) catch tasks.CancelReason(_) {
+    none
+  }
+
   :ok(preview else return :busy(Busy { id: @id }))
 }
 
