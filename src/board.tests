@@ -151,6 +151,31 @@ test "a shared board of any size gives each stale snapshot's room to one new sto
   }
 }
 
+// A board of 250,000 snapshots, whose dates are spread over the second before noon.
+fn largest_board() -> Board {
+  var board = empty_board()
+  for n in 0..250_000 {
+    expect board.store(snapshot("EAST", noon - 4us * n, "S{n}"), noon) == :stored
+  }
+
+  board
+}
+
+// The limit is a million steps, which take a built server well under a millisecond.
+fn store_promptly(symbol: Name, now: Moment) -> Outcome {
+  tasks.isolated(limits: tasks.Limits { cpu: :total(1ms) }, () => {
+    shared_state.change(SharedBoard, (board, _) => board.store(snapshot("EAST", now, symbol), now))
+  })
+}
+
+test "after an outage, a full board takes each new stock promptly" {
+  with SharedBoard = shared_state.new(largest_board(), Board.visit_tables) {
+    for n in 0..10_000 {
+      expect store_promptly("NEW{n}", noon + 6s + 100us * n) == :stored
+    }
+  }
+}
+
 test "a market is stale unless its snapshot of that stock is recent" {
   var board = empty_board()
   expect board.store(snapshot("EAST", noon), noon) == :stored

@@ -1,6 +1,7 @@
 """Starts the built server with 16 markets, and sends it traffic at set times."""
 import heapq
 import hmac
+import itertools
 import json
 import os
 import select
@@ -15,6 +16,7 @@ KEY = "a-key-just-for-this-test"
 PREVIEW_PORT = int(os.environ["PORT"])
 FEED_PORT = PREVIEW_PORT + 1
 MARKETS = [f"M{n}" for n in range(16)]
+IN_FLIGHT = 16  # few enough that the socket's buffer never overflows
 SO_TIMESTAMP = 29  # on Linux
 
 # The first n of a full snapshot's offers or bids, as JSON.
@@ -47,6 +49,15 @@ def connect(port):
 class Server:
     def __init__(self, pid):
         self.pid, self.feed, self.app = pid, connect(FEED_PORT), connect(PREVIEW_PORT)
+
+    def store_all(self, snapshots):
+        """Sends the snapshots as fast as they're taken. Each has to be stored."""
+        while batch := list(itertools.islice(snapshots, IN_FLIGHT)):
+            for datagram in batch:
+                self.feed.send(datagram)
+            for _ in batch:
+                receipt = self.feed.recv(1000)
+                assert receipt.startswith(b'{"status":"stored"'), receipt
 
     def play(self, *streams):
         """Sends the streams' datagrams, and yields each reply with the time that it arrived.
