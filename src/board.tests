@@ -176,6 +176,24 @@ test "after an outage, a full board takes each new stock promptly" {
   }
 }
 
+// The clock's jump leaves none, a few, many or all of the snapshots stale, at either end.
+test "no one snapshot holds up a full board, whatever the feed and the clock have done" {
+  updated = each(0, 125_000, 250_000)
+  jump = each(0s, 4001ms, 4.5s, 6s, 1h, -1.5s, -1h)
+  var full = largest_board()
+  for n in 0..updated {
+    expect full.store(snapshot("EAST", noon + 1s, "S{n}"), noon) == :stored
+  }
+
+  var rng = random.new(7), now = noon + jump
+  with SharedBoard = shared_state.new(full, Board.visit_tables) {
+    for n in 0..300 {
+      now += [0s, 4us, 100us, 10ms][rng.below(4)]
+      _ = store_promptly(if rng.below(3) == 0 { "S{rng.below(250_000)}" } else { "NEW{n}" }, now)
+    }
+  }
+}
+
 test "a market is stale unless its snapshot of that stock is recent" {
   var board = empty_board()
   expect board.store(snapshot("EAST", noon), noon) == :stored
