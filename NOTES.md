@@ -73,8 +73,8 @@ The spec is silent on these:
 - After a restart, every market is stale until its next snapshot.
 - If the server's clock is set back, a snapshot that's now over a second ahead counts as stale, and
   any fresh one replaces it.
-- When a full board needs room, it drops all of its stale snapshots. They don't come back into use
-  if the clock then changes.
-- A full board keeps up with 10,000 snapshots a second, whether they're refused or its rows go stale
-  one by one. Memory doesn't grow with the number of updates.
+- When a full board needs room, it drops one stale snapshot, which needn't be the oldest. That one
+  doesn't come back into use if the clock then changes.
+- A full board keeps up with 10,000 snapshots a second, and answers new stocks as promptly as those
+  that it holds, however many of its rows are stale. Memory doesn't grow with the number of updates.
 - Among equally good splits, the same snapshots and the same order of `--market` give the same one.

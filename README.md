@@ -203,8 +203,9 @@ Of the feed:
 - A valid, signed snapshot is stored just as it was sent, unless its market is unknown, it's too old
   or too far ahead, one at least as new is in use, or the board is full. The receipt says which.
 - When a snapshot gets `full`, the board is at its capacity and every snapshot on it is fresh at
-  that moment, even if the clock was set back. One step of the search for stale snapshots is
-  **checked on every call**, and if it went wrong, the new snapshot would get no receipt.
+  that moment, even if the clock was set back. It never holds more than its capacity. Two steps of
+  keeping track of stale snapshots are **checked on every call**, and if one went wrong, the new
+  snapshot would get no receipt.
 - A stored snapshot is the one that's then in use, even if it has no offers. Every other market and
   stock keeps the one that it had in use, and a late or repeated snapshot never replaces that.
 
@@ -228,11 +229,11 @@ JSON, HMAC, command line and shared state.
   they keep to the bounds above. Examples cover the other improvements.
 - The same for a sale: generated ones never do worse than taking the highest bids first, and are off
   by no more than is said above.
-- That a full board refuses snapshots and drops stale ones without slowing the server down, and that
-  updates don't make its memory grow (test/full_board.py). Those tests use tiny snapshots that keep
-  their size, and only a small part of the largest board goes stale at once. The memory of a full
-  board was measured by hand. REVIEWS.md has cases that take more memory, and one that pauses the
-  server.
+- That no one snapshot holds up a full board, however much of it is stale. That's counted in steps,
+  and timed on the built server by slow/new_stocks.py.
+- That updates don't make a full board's memory grow (test/full_board.py). That test uses tiny
+  snapshots that keep their size. The memory of a full board was measured by hand, and REVIEWS.md
+  has cases that take more.
 - That under overload, quotes keep coming, and none cites a snapshot that went stale while its order
   waited (test/waiting.py).
 - The defaults of 250,000 snapshots and 5s.

@@ -29,6 +29,8 @@ pub type Board {
     if @snapshots.get(key) is some(held) { held.symbol == key.0 and held.market == key.1 }
   }
 
+  claim @snapshots.size <= @capacity
+
 fn Board.visit_tables(edit self, edit visitor: Visitor) { @snapshots.visit(edit visitor) }
 
 pub fn new(take markets: Markets, max_age: MaxAge) -> SharedState<Board> {
@@ -114,8 +116,8 @@ pub fn Board.store(edit self, take snapshot: Snapshot, now: Moment) -> Outcome {
     // If our clock was set back, the held one can be too far ahead to use, and has to give way.
     if held.as_of >= snapshot.as_of and is_fresh(held.as_of, now, @max_age) { return :superseded }
   } else if @snapshots.size >= @capacity {
-    @snapshots.keep_within(Span { first: now - @max_age, last: now + max_clock_skew })
-    if @snapshots.size >= @capacity { return :full }
+    fresh = Span { first: now - @max_age, last: now + max_clock_skew }
+    if not @snapshots.drop_one_outside(fresh, key) { return :full }
   }
 
   @snapshots.put(key, snapshot)

@@ -231,23 +231,32 @@ type Step =
   | move_clock(Seconds)
   | nudge_clock(Micros)
 
-// The model, which keeps a plain list. It looks for room only when it has none, as the board does,
-// since a stale snapshot comes back into use if the clock is set back.
+// The model, which keeps a plain list. A stale snapshot comes back into use if the clock is set
+// back, so it matters which are dropped. The board may choose, but only when it needs room.
 type PlainBoard { capacity: Size, held: List<Snapshot> = [], now: Moment = noon }
 
 fn PlainBoard.usable(self) -> List<Snapshot> {
   @held.filter(held => -1s <= @now - held.as_of.moment() <= 5s)
 }
 
-fn PlainBoard.store(edit self, sent: Snapshot) -> Outcome {
+// `board` has already been given the snapshot.
+fn PlainBoard.store(edit self, sent: Snapshot, board: Board) -> Outcome {
   if @now - sent.as_of.moment() > 5s { return :stale }
   if @now - sent.as_of.moment() < -1s { return :from_the_future }
   rivals = @usable().filter(held => held.market == sent.market and held.symbol == sent.symbol)
   if rivals.any(held => held.as_of >= sent.as_of) { return :superseded }
 
   @held.retain(held => held.market != sent.market or held.symbol != sent.symbol)
-  if @held.size == @capacity { @held = @usable() }
-  if @held.size == @capacity { return :full }
+  usable = @usable()
+  if usable.size == @capacity { return :full }
+  if @held.size == @capacity {
+    @held.retain(held => {
+      usable.has(held) or board.snapshots.get((held.symbol, held.market)) is not none
+    })
+
+    expect @held.size < @capacity
+  }
+
   @held.push(sent)
   :stored
 }
@@ -267,7 +276,8 @@ test "a board agrees with a plain list of snapshots" (steps: List<Step>) {
           bids: if has_bids { [offer(at + 1, 9)] } else { none },
         }
 
-        expect board.store(sent, model.now) == model.store(sent)
+        outcome = board.store(sent, model.now)
+        expect outcome == model.store(sent, board)
       }
     }
 
@@ -290,7 +300,8 @@ test "a crowded board agrees with a plain list as its clock creeps and jumps" (s
     model.now += tick * (rng.below(7) - 3)
     age = [-1s, 0s, 5s][rng.below(3)] + 1ms * (rng.below(11) - 5)
     sent = snapshot(["EAST", "WEST"][rng.below(2)], model.now - age, "S{rng.below(20)}")
-    expect board.store(sent, model.now) == model.store(sent)
+    outcome = board.store(sent, model.now)
+    expect outcome == model.store(sent, board)
     expect board.snapshots.size == model.held.size
   }
 }

@@ -1,9 +1,8 @@
-// A table of snapshots that can drop those outside a span of time without looking at them all.
+// A table of snapshots that can find one outside a span of time without looking at them all.
 //
 // Its rows are spread over shards, and the shards are in groups. Each shard and each group has a
-// span that covers its rows' times. Storing a row only widens those, so an update is cheap and
-// leaves nothing behind. A group or a shard is looked through only if its span sticks out of the
-// one to keep, and its span is then narrowed.
+// span that covers its rows' times. A shard's is kept as narrow as it can be, so no search looks
+// through a shard in vain. Storing a row only widens a group's, and a search narrows it again.
 import fnv
 import shared_state { Table, Visitor }
 import splitmix
@@ -29,37 +28,15 @@ fn Span.of(snapshot: Snapshot) -> Span {
 
 fn Span.has(self, snapshot: Snapshot) -> Bool { @first <= snapshot.as_of.moment() <= @last }
 
+fn Span.ends_at(self, snapshot: Snapshot) -> Bool {
+  snapshot.as_of.moment() == @first or snapshot.as_of.moment() == @last
+}
+
 fn Span.is_within(self, outer: Span) -> Bool { outer.first <= @first and @last <= outer.last }
 
 fn Span.widen(edit self, other: Span) {
   @first = min(@first, other.first)
   @last = max(@last, other.last)
-}
-
-// What's left of a row once those outside the span have been dropped.
-pub spec fn Span.filter(self, row: Snapshot?) -> Snapshot? {
-  if row is some(held) and @has(held) { held } else { none }
-}
-
-fn drop_outside(edit rows: Rows, kept: Span) {
-  claim every key: Key { rows.get(key) == kept.filter((old rows).get(key)) }
-
-  dropped = rows.keys_where((_, held) => not kept.has(held))
-  prove every key: Key {
-    if rows.get(key) is some(held) and not kept.has(held) { dropped.has(key) }
-  }
-
-  prove every key in dropped {
-    if rows.get(key) is some(held) { not kept.has(held) }
-  }
-
-  for at, gone in dropped {
-    invariant every key: Key {
-      rows.get(key) == if dropped[..at].has(key) { none } else { (old rows).get(key) }
-    }
-
-    rows.remove(gone)
-  }
 }
 
 fn span_of(rows: Rows) -> Span {
@@ -78,7 +55,10 @@ fn span_of(rows: Rows) -> Span {
 type Shard { rows: Rows = Table(), span: Span = no_span }
 type Shards = Table<Int, Shard>
 
-fn shard_of(key: Key) -> Int { Int(splitmix.mix(fnv.hash_64(key.0)) % shard_count) }
+// The market counts too, since shards would be far less even if each stock's rows went together.
+fn shard_of(key: Key) -> Int {
+  Int(splitmix.mix(splitmix.mix(fnv.hash_64(key.0)) ^ fnv.hash_64(key.1)) % shard_count)
+}
 
 pub type Snapshots {
   shards: Shards = Table(),
@@ -113,7 +93,7 @@ proof fn one_shard_changed(was: Shards, now: Shards, at: Int, count: Size) {
 }
 
 pub fn Snapshots.new() -> Snapshots {
-  claim every key: Key { not result.has(key) }
+  claim result.size == 0 and every key: Key { not result.has(key) }
 
   Snapshots {}
 }
@@ -148,65 +128,87 @@ pub fn Snapshots.put(edit self, key: Key, take snapshot: Snapshot) {
     @get(other) == if other == key { some(old snapshot) } else { (old self).get(other) }
   }
 
+  claim @size <= old @size + if (old self).has(key) { 0 } else { 1 }
+
   at = shard_of(key)
   @group_spans[at / group_size].widen(Span.of(snapshot))
   edit shard = @shards.get_or_insert(at, Shard {})
   shard.span.widen(Span.of(snapshot))
+  replaces_edge = shard.rows.get(key) is some(held) and shard.span.ends_at(held)
   if not shard.rows.has(key) { @size += 1 }
   shard.rows.put(key, snapshot)
+  if replaces_edge { shard.span = span_of(shard.rows) }
   proof one_shard_changed(old @shards, @shards, at, shard_count)
 }
 
-// The shards before `done` have lost their rows outside `kept`, and nothing else has changed.
-spec fn Snapshots.is_trimmed(self, was: Snapshots, kept: Span, done: Int) -> Bool {
-  every key: Key {
-    @get(key) == if shard_of(key) < done { kept.filter(was.get(key)) } else { was.get(key) }
+fn Snapshots.span_at(self, at: Int) -> Span { @shards.get(at)?.span else no_span }
+
+// One row is gone, which was outside the span, and the others are as they were.
+spec fn Snapshots.lost_one_outside(self, was: Snapshots, kept: Span) -> Bool {
+  @size == was.size - 1 and every key: Key {
+    @get(key) == was.get(key)
+      or (@get(key) is none and was.get(key) is some(held) and not kept.has(held))
   }
 }
 
-// Drops one shard's rows that are outside `kept`, and returns a span that covers the rest.
-fn Snapshots.trim_shard(edit self, at: Int, kept: Span) -> Span {
+// Like `drop_one_outside`, for one shard.
+fn Snapshots.drop_one_at(edit self, at: Int, kept: Span) -> Bool {
   proved require 0 <= at < shard_count
-  claim every key: Key {
-    if shard_of(key) == at {
-      @get(key) == kept.filter((old self).get(key))
-        and (@get(key) is not some(held) or result.has(held))
-    } else {
-      @get(key) == (old self).get(key)
+  claim if result {
+    @lost_one_outside(old self, kept)
+  } else {
+    identical(self, old self) and @span_at(at).is_within(kept)
+  }
+
+  if @span_at(at).is_within(kept) { return false }
+
+  edit shard = @shards.at_to_edit(at)
+  outside = shard.rows.keys_where((_, held) => not kept.has(held))
+  prove every key in outside { shard.rows.get(key) is some(held) and not kept.has(held) }
+  shard.rows.remove(outside.first() else panic("a shard's span is wider than its rows"))
+  @size -= 1
+  shard.span = span_of(shard.rows)
+  proof one_shard_changed(old @shards, @shards, at, shard_count)
+  true
+}
+
+// Makes room for `key` by dropping a snapshot that's outside the span. Returns false if there's
+// none.
+pub fn Snapshots.drop_one_outside(edit self, kept: Span, key: Key) -> Bool {
+  claim if result {
+    @lost_one_outside(old self, kept)
+  } else {
+    @size == old @size and every other: Key {
+      @get(other) == (old self).get(other) and (@get(other) is not some(held) or kept.has(held))
     }
   }
 
-  span = @shards.get(at)?.span else return no_span
-  if span.is_within(kept) { return span }
-
-  edit shard = @shards.at_to_edit(at)
-  @size -= shard.rows.size()
-  drop_outside(edit shard.rows, kept)
-  @size += shard.rows.size()
-  shard.span = span_of(shard.rows)
-  proof one_shard_changed(old @shards, @shards, at, shard_count)
-  shard.span
-}
-
-// Drops the snapshots that are outside the span.
-pub fn Snapshots.keep_within(edit self, kept: Span) {
-  claim every key: Key { @get(key) == kept.filter((old self).get(key)) }
+  // Its own shard comes first, or the shards that are searched last would grow without end.
+  if @drop_one_at(shard_of(key), kept) { return true }
 
   for group in 0..group_count {
-    invariant @is_trimmed(old self, kept, group * group_size)
+    invariant identical(@shards, old @shards) and @size == old @size
+    invariant every other: Key {
+      if shard_of(other) < group * group_size and @get(other) is some(held) { kept.has(held) }
+    }
 
     if @group_spans[group].is_within(kept) { continue }
 
     var span = no_span
     for at in group * group_size..(group + 1) * group_size {
-      invariant @is_trimmed(old self, kept, at)
-      invariant every key: Key {
-        if group * group_size <= shard_of(key) < at and @get(key) is some(held) { span.has(held) }
+      invariant identical(@shards, old @shards) and @size == old @size
+      invariant every other: Key {
+        if shard_of(other) < at and @get(other) is some(held) {
+          kept.has(held) and (shard_of(other) < group * group_size or span.has(held))
+        }
       }
 
-      span.widen(@trim_shard(at, kept))
+      if @drop_one_at(at, kept) { return true }
+      span.widen(@span_at(at))
     }
 
     @group_spans[group] = span
   }
+
+  false
 }
