@@ -8,7 +8,7 @@ import json
 import time
 from collections import Counter
 
-from harness import MARKETS, evenly, preview, running, snapshot
+from harness import FULL_BOARD_MB, MARKETS, evenly, preview, running, snapshot
 
 # A pause of 25 ms would overflow the feed's socket.
 LONGEST_WAIT = 0.02
@@ -32,11 +32,12 @@ def send_new_stocks(server, seconds):
     print(f"{dict(statuses)}, and the longest wait was {longest * 1000:.1f} ms")
     assert statuses == {"stored": 10_000 * seconds, "ok": 200 * seconds}
     assert longest < LONGEST_WAIT
+    server.check_peak(FULL_BOARD_MB)
 
 
 def try_outage():
     with running("40s") as server:
-        server.store_all(snapshot(market, f"S{n}") for n in range(15_625) for market in MARKETS)
+        server.fill(lambda: (64, 64))
         time.sleep(41)
         send_new_stocks(server, 1)
 

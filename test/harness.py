@@ -19,6 +19,10 @@ MARKETS = [f"M{n}" for n in range(16)]
 IN_FLIGHT = 16  # few enough that the socket's buffer never overflows
 SO_TIMESTAMP = 29  # on Linux
 
+# README.md's figures.
+FULL_BOARD_MB = 770
+ONLY_OFFERS_MB = 440
+
 # The first n of a full snapshot's offers or bids, as JSON.
 FULL_SIDE = [{"price": (1000 + n) / 100, "shares": 100 + n} for n in range(64)]
 SIDES = [json.dumps(FULL_SIDE[:n], separators=(",", ":")) for n in range(65)]
@@ -58,6 +62,18 @@ class Server:
             for _ in batch:
                 receipt = self.feed.recv(1000)
                 assert receipt.startswith(b'{"status":"stored"'), receipt
+
+    def fill(self, sizes):
+        """Stores 250,000 snapshots. Each call of `sizes` gives one its numbers of offers and bids."""
+        stocks = range(15_625)
+        self.store_all(snapshot(market, f"S{n}", *sizes()) for n in stocks for market in MARKETS)
+
+    def check_peak(self, most_mb):
+        with open(f"/proc/{self.pid}/status") as status:
+            [peak_kb] = [int(line.split()[1]) for line in status if line.startswith("VmHWM:")]
+
+        print(f"a peak of {peak_kb * 1024 / 1e6:.0f} MB, where {most_mb:.0f} MB is allowed")
+        assert peak_kb * 1024 <= most_mb * 1e6
 
     def play(self, *streams):
         """Sends the streams' datagrams, and yields each reply with the time that it arrived.
