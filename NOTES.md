@@ -27,6 +27,7 @@ None.
 16. With at most eight blocks on offer, my purchase is within README.md's bounds on its shares and
     its cost, even when `is_best` is false.
 17. However long my order waits, it isn't quoted from a snapshot that went stale meanwhile.
+18. The server stays within the memory that README.md gives.
 
 ## Other rules
 The owner has decided these:

@@ -167,7 +167,10 @@ The receipt repeats `market`, `symbol` and `as_of`. Its `status` is `stored`, `s
 least as new is held), `stale`, `from_the_future` (by over a second), `unknown_market` or `full`
 (250,000 fresh snapshots are held). An `invalid` one has just a `message`.
 
-**A board that's full on both sides takes up to 770 MB,** and one with only offers up to 440 MB.
+## Memory
+
+**A board that's full on both sides takes up to 770 MB,** and one that has only ever had offers up
+to 440 MB. Those hold at the peak, however snapshots change in size or come and go.
 
 ## What's proved, and what's tested
 
@@ -231,9 +234,8 @@ JSON, HMAC, command line and shared state.
   by no more than is said above.
 - That no one snapshot holds up a full board, however much of it is stale. That's counted in steps,
   and timed on the built server by slow/new_stocks.py.
-- That updates don't make a full board's memory grow (test/full_board.py). That test uses tiny
-  snapshots that keep their size. The memory of a full board was measured by hand, and REVIEWS.md
-  has cases that take more.
+- The figures for memory (test/memory.py and slow/memory.py), and that updates don't make a full
+  board's grow (test/full_board.py).
 - That under overload, quotes keep coming, and none cites a snapshot that went stale while its order
   waited (test/waiting.py).
 - The defaults of 250,000 snapshots and 5s.

@@ -1,7 +1,7 @@
 #!/usr/bin/env python3
 """Checks the built server's peak memory against README.md, under feeds that waste the most.
 
-It takes about five minutes. After `stet build`, run it from the project's top:
+It takes about seven minutes. After `stet build`, run it from the project's top:
     PROGRAM=tmp/main PORT=9000 PYTHONPATH=test slow/memory.py
 """
 import random

@@ -3,6 +3,7 @@ import json { Json }
 import shared_state { SharedState, Visitor }
 import time { Timestamp }
 import ./market { Book, Name, Side, Snapshot, max_markets }
+import ./packed { PackedSnapshot }
 import ./quote { are_different }
 import ./snapshots { Snapshots, Span }
 
@@ -51,7 +52,7 @@ pub Outcome is Json
 // `is_fresh` breaks a claim.
 spec fn Board.in_use(self, symbol: Str, market: Str, now: Moment) -> Snapshot? {
   held = try @snapshots.get((symbol, market))
-  if now - @max_age <= held.as_of.moment() <= now + 1s { held } else { none }
+  if now - @max_age <= held.as_of.moment() <= now + 1s { held.unpack() } else { none }
 }
 
 spec fn Board.book_in_use(self, symbol: Str, market: Str, side: Side, now: Moment) -> Book? {
@@ -120,7 +121,7 @@ pub fn Board.store(edit self, take snapshot: Snapshot, now: Moment) -> Outcome {
     if not @snapshots.drop_one_outside(fresh, key) { return :full }
   }
 
-  @snapshots.put(key, snapshot)
+  @snapshots.put(key, PackedSnapshot(snapshot))
   :stored
 }
 
@@ -147,6 +148,9 @@ pub fn Board.view(self, symbol: Name, side: Side, now: Moment) -> View {
     }
 
     invariant are_different(fresh)
+    invariant stale == @markets[..at].filter(done => @book_in_use(symbol, done, side, now) is none)
+    invariant fresh.map(book => book.market)
+      == @markets[..at].filter(done => @book_in_use(symbol, done, side, now) is not none)
 
     if @snapshots.get((symbol, name)) is some(held)
         and is_fresh(held.as_of, now, @max_age)

@@ -57,7 +57,7 @@ pub data Book {
   offers: Offers,
 }
 
-// Returns none if the snapshot says nothing about that side.
+// Returns none if the snapshot says nothing about that side. `PackedSnapshot.book` is held to this.
 pub fn Snapshot.book(self, side: Side) -> Book? {
   claim (result is none) == (side == :sell and @bids is none)
   claim if result is some(book) {

@@ -6,7 +6,7 @@
 import fnv
 import shared_state { Table, Visitor }
 import splitmix
-import ./market { Snapshot }
+import ./packed { PackedSnapshot }
 
 // With these, a full board has about 50 rows in each shard.
 const group_count = 64
@@ -14,7 +14,7 @@ const group_size = 80
 const shard_count = group_count * group_size
 
 pub type Key = (Text, Text)  // a symbol and a market
-type Rows = Table<Key, Snapshot>
+type Rows = Table<Key, PackedSnapshot>
 
 // From `first` to `last`, including both.
 pub data Span { first: Moment, last: Moment }
@@ -22,13 +22,13 @@ pub data Span { first: Moment, last: Moment }
 // It ends before it begins, and both lie far outside a snapshot's years of 0 to 9999.
 const no_span = Span { first: Moment.from_seconds(1 << 39), last: Moment.from_seconds(-(1 << 39)) }
 
-fn Span.of(snapshot: Snapshot) -> Span {
+fn Span.of(snapshot: PackedSnapshot) -> Span {
   Span { first: snapshot.as_of.moment(), last: snapshot.as_of.moment() }
 }
 
-fn Span.has(self, snapshot: Snapshot) -> Bool { @first <= snapshot.as_of.moment() <= @last }
+fn Span.has(self, snapshot: PackedSnapshot) -> Bool { @first <= snapshot.as_of.moment() <= @last }
 
-fn Span.ends_at(self, snapshot: Snapshot) -> Bool {
+fn Span.ends_at(self, snapshot: PackedSnapshot) -> Bool {
   snapshot.as_of.moment() == @first or snapshot.as_of.moment() == @last
 }
 
@@ -116,14 +116,14 @@ pub fn Snapshots.visit(edit self, edit visitor: Visitor) {
   }
 }
 
-pub fn Snapshots.get(self, key: Key) -> read Snapshot? {
+pub fn Snapshots.get(self, key: Key) -> read PackedSnapshot? {
   shard = try @shards.get(shard_of(key))
   shard.rows.get(key)
 }
 
 pub spec fn Snapshots.has(self, key: Key) -> Bool { @get(key) is not none }
 
-pub fn Snapshots.put(edit self, key: Key, take snapshot: Snapshot) {
+pub fn Snapshots.put(edit self, key: Key, take snapshot: PackedSnapshot) {
   claim every other: Key {
     @get(other) == if other == key { some(old snapshot) } else { (old self).get(other) }
   }
