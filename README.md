@@ -172,6 +172,15 @@ least as new is held), `stale`, `from_the_future` (by over a second), `unknown_m
 **A board that's full on both sides takes up to 770 MB,** and one that has only ever had offers up
 to 440 MB. Those hold at the peak, however snapshots change in size or come and go.
 
+**Large orders add to that.** Allow 40 MB for each core, to work them out. Each one that's waiting
+takes up to 25 KB more, plus one and a half times its datagram's size, and it waits for at most a
+second. So on four cores:
+
+| Large orders a second | Padded to 1,200 bytes | To 20,000 bytes | To 65,507 bytes |
+|-|-|-|-|
+| 500 | 175 MB | 190 MB | 225 MB |
+| 5,000 | 295 MB | 435 MB | 780 MB |
+
 ## What's proved, and what's tested
 
 ### Proved

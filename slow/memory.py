@@ -1,12 +1,14 @@
 #!/usr/bin/env python3
-"""Checks the built server's peak memory against README.md, under feeds that waste the most.
+"""Checks the built server's peak memory against README.md, under the most wasteful traffic.
 
 It takes about seven minutes. After `stet build`, run it from the project's top:
     PROGRAM=tmp/main PORT=9000 PYTHONPATH=test slow/memory.py
 """
+import json
 import random
 
-from harness import FULL_BOARD_MB, MARKETS, ONLY_OFFERS_MB, running, snapshot
+from harness import FULL_BOARD_MB, MARKETS, ONLY_OFFERS_MB
+from harness import evenly, preview, running, signed, snapshot
 
 
 def try_every_size(has_bids, most_mb):
@@ -37,6 +39,24 @@ def try_coming_and_going(has_bids, most_mb):
             server.store_all(drawn(round, n, name_size, *sizes) for n in range(200_000))
         server.check_peak(most_mb)
 
+
+def try_waiting_orders(rate, size, most_mb):
+    """A sale to just two whole bids has the longest table that the limit on work allows."""
+    bids = '[{"price":9,"shares":440001,"whole":true},{"price":9,"shares":440002,"whole":true}]'
+    sale = {"side": "sell", "quantity": 880_003}
+    with running("10m") as server:
+        server.store_all(snapshot(market, "DEEP") for market in MARKETS)
+        server.store_all(iter([signed(MARKETS[0], "LONG", f'"offers":[],"bids":{bids}')]))
+        for symbol, order in [("DEEP", {"quantity": 100_001}), ("LONG", sale)]:
+            orders = evenly(server.app, rate, 3, lambda n: preview(n, symbol, order, size))
+            statuses = {json.loads(reply)["status"] for _, reply in server.play(orders)}
+            assert statuses and statuses <= {"ok", "too_short", "busy"}, statuses
+        server.check_peak(most_mb)
+
+
+for rate, figures in [(500, [175, 190, 225]), (5000, [295, 435, 780])]:
+    for size, most_mb in zip([1200, 20_000, 65_507], figures):
+        try_waiting_orders(rate, size, most_mb)
 
 for attempt in [try_every_size, try_coming_and_going]:
     attempt(True, FULL_BOARD_MB)

@@ -30,9 +30,13 @@ SIDES = [json.dumps(FULL_SIDE[:n], separators=(",", ":")) for n in range(65)]
 
 def snapshot(market, symbol, offers=64, bids=64):
     """Returns a signed snapshot that's dated now. It has no `bids` member if that's None."""
+    sides = f'"offers":{SIDES[offers]}' + ("" if bids is None else f',"bids":{SIDES[bids]}')
+    return signed(market, symbol, sides)
+
+
+def signed(market, symbol, sides):
     as_of = datetime.now(timezone.utc).isoformat()
-    body = f'{{"market":"{market}","symbol":"{symbol}","as_of":"{as_of}","fee":1,"lot":1'
-    body += f',"offers":{SIDES[offers]}' + ("}" if bids is None else f',"bids":{SIDES[bids]}}}')
+    body = f'{{"market":"{market}","symbol":"{symbol}","as_of":"{as_of}","fee":1,"lot":1,{sides}}}'
     return hmac.digest(KEY.encode(), body.encode(), "sha256").hex().encode() + b" " + body.encode()
 
 
@@ -64,7 +68,7 @@ class Server:
                 assert receipt.startswith(b'{"status":"stored"'), receipt
 
     def fill(self, sizes):
-        """Stores 250,000 snapshots. Each call of `sizes` gives one its numbers of offers and bids."""
+        """Stores 250,000 snapshots. `sizes` gives each its numbers of offers and bids."""
         stocks = range(15_625)
         self.store_all(snapshot(market, f"S{n}", *sizes()) for n in stocks for market in MARKETS)
 
