@@ -61,7 +61,7 @@ The owner has decided these:
 
 The spec is silent on these:
 - A large order gets `busy` if its turn hasn't come after a second. One whose turn has come is
-  finished, so its quote can arrive just after that. There's a turn for each core.
+  finished, so its quote can arrive just after that.
 - A `null` quantity or budget counts as missing, in a sale too. A request with several faults is
   told of just one.
 - Money in quotes, such as `"4.95"`, is read as that number, in a commission as anywhere else.

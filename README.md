@@ -82,6 +82,8 @@ three times its request's size. 1,200 bytes is enough for most orders, and 20,00
 
 A large order may wait up to a second for its turn, and is then quoted from the snapshots that are
 fresh at that moment. So none is older than `--max-age` plus the time to work out that one quote.
+There's a turn for each core. If you set `STET_CORES`, don't make it more than the server has, or
+orders will wait again after their turn has come.
 
 #### Purchases
 
