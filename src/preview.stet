@@ -155,9 +155,9 @@ fn Request.quick_preview(self, order: Order) -> Preview? {
           and Clock.now returned now
           and preview.is_true(order, view)
       }
-  } else {
-    is_quick returned false
   }
+
+  claim if result is none { is_quick returned false } else { is_quick returned true }
 
   view = shared_state.read(SharedBoard, board => board.view(@symbol, @side, Clock.now()))
   if is_quick(order, view.fresh) { Preview(@id, order, view) } else { none }
@@ -194,9 +194,9 @@ fn Request.reply(self) -> Reply {
       }
   }
 
-  // Every valid request gets a quote, unless it's a large one.
+  // Every valid request gets a quote, unless it's a large one. That's quoted only in its turn.
   claim match result {
-    :ok(_) => true
+    :ok(preview) => is_quick returned true or Request.large_preview returned some(preview)
     :invalid(invalid) => invalid.id == @id and not @is_valid()
     :busy(busy) => busy.id == @id and is_quick returned false
     :too_short(_) => false
