@@ -121,6 +121,20 @@ def try_full_books():
             preview(symbol, {**goal, "commission": 10**6}, books)
 
 
+def try_eight_blocks():
+    """One market has eight whole offers or odd lots, and the rest are full of round lots."""
+    rng = random.Random(3)
+    wholes = [{"price": 100, "shares": 10**6 + n, "whole": True} for n in range(8)]
+    lots = [{"price": 100, "shares": 8_000_008}]
+    for symbol, lot, offers in [("WHOLES", 1, wholes), ("LOTS", 1_000_001, lots)]:
+        for most_shares in [10**5, 10**8]:
+            terms = [random_terms(rng, most_shares, 0) for _ in MARKETS[1:]]
+            books = publish(symbol, (terms + [{"fee": 1, "lot": lot, "offers": offers}]).pop)
+            for quantity in [100_001, 9_999_999, 10**8]:
+                preview(symbol, {"quantity": quantity}, books)
+                preview(symbol, {"budget": quantity * 10**4}, books)
+
+
 def try_full_bids():
     rng = random.Random(2)
 
@@ -207,6 +221,7 @@ def main():
     try:
         assert server.stdout.readline() == b"ready\n"
         try_full_books()
+        try_eight_blocks()
         try_full_bids()
         try_longest_reply()
         try_enough_padding()
