@@ -4,7 +4,9 @@ import json
 import sha256
 import tasks
 import time { Timestamp }
-import server/scenarios { checkpoint, run_command, send_sigterm, udp_connect_to, wait, write_bytes }
+import server/scenarios {
+  checkpoint, run_command, send_sigterm, start, udp_connect_to, wait, write_bytes,
+}
 
 with scenarios
 
@@ -13,10 +15,15 @@ const preview_port: net.Port = 8091
 const feed_port: net.Port = 8090
 const feed_key = "sixteen-byte-key"
 
-fn with_server(key: Str = feed_key, options: Str = "", scenario: fn()) {
+fn with_server(
+  key: Str = feed_key,
+  markets: Str = "--market EAST --market WEST",
+  options: Str = "",
+  scenario: fn(),
+) {
   scenarios.run(
     main,
-    settings: "FEED_KEY={key} {addresses} --market EAST --market WEST {options}".words().list(),
+    settings: "FEED_KEY={key} {addresses} {markets} {options}".words().list(),
     scenario,
   )
 }
@@ -103,6 +110,20 @@ fn ask(terms: Str, client: Str = "app") -> Text {
   send(client, preview_port, request(terms).pad_end(1200))
 }
 
+// Returns the message that these terms are refused with.
+fn refusal_of(terms: Str) -> Text {
+  reply = ask(terms)
+  expect reply.starts_with(`{"status":"invalid","id":"r1",`)
+  json.parse(reply).at("message").text()
+}
+
+// Returns a quote's legs, as in "100 on EAST, 50 on WEST".
+fn split_of(reply: Str) -> Text {
+  parsed = json.parse(reply)
+  legs = parsed.at("quote").at("split").items()
+  legs.map(leg => "{leg.at("shares").int()} on {leg.at("market").text()}").join(", ")
+}
+
 fn publish_both() {
   east = `"fee":1,"lot":1,"offers":[{"price":10,"shares":30},{"price":10.5,"shares":500}]`
   west = `"fee":2.5,"lot":100,"offers":[{"price":10.1,"shares":200,"whole":true}]`
@@ -141,6 +162,45 @@ test "a budget and a limit price are kept" {
     expect ask(`"quantity":250,"limit":10.1`).contains(`"unfilled_shares":20,`)
     expect ask(`"budget":1000,"limit":10`).contains(`"shares":30,"cost":301.0000,`)
     expect ask(`"budget":1000,"limit":9.9999`).contains(`"shares":0,"cost":0.0000,`)
+  })
+}
+
+test "of two equal splits, the one on the market that was named first is chosen" {
+  (first, second) = each(("EAST", "WEST"), ("WEST", "EAST"))
+  (side, total) = each(("buy", "cost"), ("sell", "proceeds"))
+  with_server(markets: "--market {first} --market {second}", () => {
+    hundred = `[{"price":10,"shares":100}]`
+    for market in ["EAST", "WEST"] {
+      _ = publish(snapshot(market, `"fee":0,"lot":1,"offers":` + hundred + `,"bids":` + hundred))
+    }
+
+    expect split_of(ask("\"side\":\"{side}\",\"quantity\":50")) == "50 on {first}"
+    reply = ask("\"side\":\"{side}\",\"quantity\":150")
+    expect split_of(reply) == "100 on {first}, 50 on {second}"
+    expect reply.contains("\"shares\":150,\"{total}\":1500.0000,")
+  })
+}
+
+test "a purchase may pass over a cheaper offer on the same market" {
+  with_server(() => {
+    offers = `[{"price":10,"shares":30},{"price":11,"shares":100,"whole":true}]`
+    _ = publish(snapshot("EAST", `"fee":0,"lot":1,"offers":` + offers))
+    reply = ask(`"quantity":100`)
+    expect reply.contains(`"shares":100,"cost":1100.0000,`) and reply.contains(`"is_best":true`)
+    expect reply.contains(`"fills":[{"offer":1,"price":11.0000,"shares":100}]`)
+  })
+}
+
+test "money may be written in quotes, but a quantity may not" {
+  with_server(() => {
+    _ = publish(snapshot("EAST", `"fee":1,"lot":1,"offers":[{"price":10,"shares":100}]`))
+    reply = ask(`"budget":"100","limit":"10","commission":"4.95"`)
+    expect reply == ask(`"budget":100,"limit":10,"commission":4.95`)
+    expect reply.contains(
+      `"shares":9,"cost":95.9500,"fees":5.9500,"commission":4.9500,`
+        + `"average_price":10.6612,"unspent_budget":4.0500,`
+    )
+    expect refusal_of(`"quantity":"10"`).contains("quantity")
   })
 }
 
@@ -202,6 +262,27 @@ test "a snapshot that's newer by less than a microsecond withdraws an offer" {
   })
 }
 
+test "a time with an offset is repeated in UTC, and no refused snapshot replaces it" {
+  with_server(() => {
+    at_ten = `"fee":0,"lot":1,"offers":[{"price":10,"shares":5}]`
+    at_nine = `"fee":0,"lot":1,"offers":[{"price":9,"shares":5}]`
+    now = server_time()
+    in_utc = "{time.format(now)[..19]}Z"
+    with_offset = "{time.format(now + 2h)[..19]}+02:00"
+    receipt = json.parse(publish(dated_snapshot("EAST", at_ten, with_offset)))
+    expect receipt.at("status").text() == "stored" and receipt.at("as_of").text() == in_utc
+
+    expect status_of(publish(dated_snapshot("EAST", at_nine, in_utc))) == "superseded"
+    reply = ask(`"quantity":5`)
+    expect reply.contains(`"shares":5,"cost":50.0000,`) and reply.contains("\"as_of\":\"{in_utc}\"")
+
+    expect status_of(publish(snapshot("EAST", at_nine, age: -1m))) == "from_the_future"
+    rejection = publish(snapshot("EAST", `"fee":0,` + at_nine))
+    expect status_of(rejection) == "invalid" and rejection.contains("fee")
+    expect ask(`"quantity":5`) == reply
+  })
+}
+
 type Nanos = Int where 0 <= it < 500_000_000
 type DecimalPlace = Int where 0 <= it <= 8
 
@@ -243,6 +324,66 @@ test "an invalid request is refused with its id and the reason" {
   with_server(() => {
     reply = ask(terms)
     expect reply.starts_with(`{"status":"invalid","id":"r1",`) and reply.contains(reason)
+  })
+}
+
+test "a misspelled member is named, and the right one is suggested" {
+  with_server(() => {
+    message = refusal_of(`"quantity":5,"comission":4.95`)
+    expect message.contains("comission") and message.contains("commission")
+  })
+}
+
+test "a request with several faults is told of just one" {
+  (terms, message) = each(
+    (
+      `"side":"sell","budget":5,"target":null,"commission":null,"limit":null`,
+      "limit can't be null: leave it out for no limit",
+    ),
+    (
+      `"side":"sell","budget":5,"target":null,"commission":null`,
+      "commission can't be null: leave it out for no commission",
+    ),
+    (`"side":"sell","budget":5,"target":null`, "a sale has a quantity, and no budget"),
+    (`"side":"sell","target":null`, "target can't be null: leave it out for no target"),
+    (`"side":"sell"`, "a sale needs a quantity"),
+    (`"target":5,"commission":null`, "commission can't be null: leave it out for no commission"),
+    (`"target":null`, "only a sale can have a target"),
+    (`"quantity":5,"budget":5,"target":5`, "only a sale can have a target"),
+  )
+  with_server(() => { expect refusal_of(terms) == message })
+}
+
+test "an id has 1 to 64 bytes, and any other isn't repeated" {
+  (id, is_valid) = each(
+    ("a".repeat(64), true),
+    ("é".repeat(32), true),
+    ("a".repeat(65), false),
+    ("é".repeat(33), false),
+    ("", false),
+  )
+  with_server(() => {
+    reply = send("app", preview_port, request(`"quantity":5`).replace("r1", id).pad_end(1200))
+    if is_valid {
+      expect reply.starts_with("\{\"status\":\"ok\",\"id\":\"{id}\",")
+    } else {
+      expect status_of(reply) == "invalid" and not reply.contains(`"id":`)
+    }
+  })
+}
+
+fn ask_about(symbol: Str) -> Text {
+  send("app", preview_port, request(`"quantity":5`).replace("ACME", symbol).pad_end(1200))
+}
+
+test "a symbol has up to 24 characters, and one that no market has sent gets an empty quote" {
+  with_server(() => {
+    publish_both()
+    for reply in [ask_about("A".repeat(24)), ask_about("BRK.B-1/_")] {
+      expect reply.contains(`"split":[]`) and reply.ends_with(`"stale":["EAST","WEST"]}`)
+    }
+
+    expect ask_about("A".repeat(25)).starts_with(`{"status":"invalid","id":"r1",`)
   })
 }
 
@@ -736,11 +877,23 @@ test "apps that ask at the same time each pay their own commission" {
   })
 }
 
+fn many_markets(count: Size) -> Text { List.filled_by(count, n => "--market M{n}").join(" ") }
+
+test "the server starts with 16 markets and a key of 16 bytes" {
+  scenarios.run(main, autostart: false, settings: ["FEED_KEY=sixteen-byte-key"], () => {
+    since = checkpoint()
+    start("{addresses} {many_markets(16)}".words().map(word => Text(word)))
+    expect since.output() == "ready\n"
+  })
+}
+
 test "the server doesn't start with a weak key or a bad option" {
   (key, options, complaint) = each(
     ("", "--market EAST", "FEED_KEY isn't set"),
     ("short", "--market EAST", "at least 16 bytes"),
+    ("fifteen-bytes!!", "--market EAST", "at least 16 bytes"),
     ("sixteen-byte-key", "", "different markets"),
+    ("sixteen-byte-key", many_markets(17), "must name 1 to 16 different markets"),
     ("sixteen-byte-key", "--market EAST --market EAST", "different markets"),
     ("sixteen-byte-key", "--market east", "capital letters"),
     ("sixteen-byte-key", "--market EAST --max-age 0s", "more than 0s"),
