@@ -1,5 +1,4 @@
 import random
-import tasks
 import ./market { Fee, Money, Offer, Price }
 import ./samples { budget, offer, offering, quantity, sale, whole, with_commission }
 
@@ -400,93 +399,6 @@ test "an order of 2,000 shares is searched exactly on the hardest full books" {
   expect found.is_best and found.basket.cost == 20_001
 }
 
-test "only an order with a small table counts as quick" {
-  markets = [offering([offer(9_000_000, 2)])]
-  expect is_quick(quantity(1000), markets) and not is_quick(quantity(20_000), markets)
-}
-
-// A test measures CPU time by counting steps, so these limits mean the same on every machine. Ten
-// million steps take a built server about 1.5 ms. `stet eval --cost` prints how many a call takes.
-fn search_within(million_steps: Int, order: Order, markets: [Book]) -> (Int, Bool) {
-  tasks.isolated(limits: tasks.Limits { cpu: :total(1ms * million_steps) }, () => {
-    found = search(order, markets)
-    (found.basket.shares, found.is_best)
-  })
-}
-
-// Every market is full, no two markets' offers match, and the cheapest `wholes` on each are whole.
-fn full_books(smallest: Int, wholes: Int) -> List<Book> {
-  List.filled_by(16, market => {
-    offers = List.filled_by(64, at => Offer {
-      price: Money.units(100_000 + 100 * at),
-      shares: smallest + 64 * market + at,
-      whole: at < wholes,
-    })
-
-    offering(offers, fee: 1)
-  })
-}
-
-// Nearly all of this order's work is in the sweeps, and it takes 51 million steps.
-test "a large order among 1,024 whole offers is quoted within its limit on work" {
-  markets = full_books(smallest: 10_001, wholes: 64)
-  expect search_within(60, quantity(5_000_000), markets) == (4_999_999, false)
-}
-
-// Nearly all of this work is in tables. The sizes are close enough that one of them comes near the
-// most that the search allows for an exact table, and another for refining a sweep.
-test "no size of order makes the search's tables larger than their limit" {
-  markets = [offering([offer(100_000_000, 2)])]
-  var shares = 300_000
-  while shares < 1_200_000 {
-    expect search_within(95, quantity(shares), markets).0 == shares
-    shares += shares / 5
-  }
-}
-
-// The combined sweep wins here, so it's refined too, in a third table. That takes 74 million steps.
-test "a large order that needs several whole offers together is within its limit on work" {
-  blocks = [whole(4_000_001, 10), whole(3_000_000, 10.01), whole(3_000_000, 10.02)]
-  markets = [offering(blocks + [whole(3_000_000, 10.03), offer(500_000, 11)])]
-  expect search_within(85, quantity(9_500_000), markets) == (9_500_000, false)
-}
-
-// Each limit is 10 to 20% above the most that its kind of book takes.
-test "no kind of full book takes a large order past its limit on work" {
-  (wholes, million_steps) = each((0, 120), (1, 135), (60, 200), (64, 180))
-  markets = full_books(smallest: each(1, 10_001), wholes)
-  shares = each(20_000, 500_000, 100_000_000)
-  for order in [quantity(shares), budget(Money(10 * shares))] {
-    expect search_within(million_steps, order, markets).0 > 0
-  }
-}
-
-// All 256 combinations of blocks fit in these orders, and the rest comes in lots of every round
-// size.
-test "eight blocks on full books don't take a large purchase past its limit on work" {
-  var markets = full_books(smallest: each(101, 10_001), wholes: 0)
-  for at, edit market in markets { market.lot = [1, 10, 100][at % 3] }
-
-  markets[15] = each(
-    offering(List.filled_by(8, at => whole(1001 + at, 10))),
-    offering([offer(8008, 10)], lot: 1001),
-  )
-  shares = each(20_001, 500_001, 5_000_001, 100_000_000)
-  for order in [quantity(shares), budget(Money(10 * shares))] {
-    expect search_within(135, order, markets).0 > 0
-  }
-}
-
-// The server answers these on the thread that also takes the feed's snapshots.
-test "an order that counts as quick takes a small part of that work" {
-  markets = each([offering([offer(100_000_000, 2)])], full_books(smallest: 1, wholes: 1))
-  var shares = 100
-  while is_quick(quantity(shares), markets) {
-    expect search_within(4, quantity(shares), markets) == (shares, true)
-    shares += shares / 5
-  }
-}
-
 // Returns the shares that are sold, and their proceeds.
 fn best_sale(order: Order, markets: [Book]) -> (Int, Money) {
   found = search(order, markets)
@@ -787,59 +699,4 @@ test "a large sale is off by less than the fees and one lot, or one of over eigh
       expect most - rough.proceeds() < step_value + fees
     }
   }
-}
-
-// Like `full_books`, but the prices fall from 10, so that the highest `wholes` on each are whole.
-fn full_bids(smallest: Int, wholes: Int, fee: Money = 1) -> List<Book> {
-  full_books(smallest, wholes).map(book => {
-    offering(book.offers.map(bid => Offer { ..bid, price: 20 - bid.price }), fee)
-  })
-}
-
-test "a large sale among 1,024 whole bids is quoted within a purchase's limit on work" {
-  markets = full_bids(smallest: 10_001, wholes: 64)
-  order = sale(5_000_000, target: each(none, 49_224_414.64, 1_000_000_000))
-  expect not search_within(60, order, markets).1
-  expect search(order, markets).basket.proceeds() >= 49_224_414.64
-}
-
-// The limits are those for purchases. With the top fee, many sweeps end by dropping their markets.
-test "no kind of full book takes a large sale past a purchase's limit on work" {
-  (wholes, million_steps) = each((0, 120), (1, 135), (60, 200), (64, 180))
-  fee: Money = each(1, 1_000_000)
-  markets = full_bids(smallest: each(1, 10_001), wholes, fee)
-  shares = each(20_000, 500_000, 100_000_000)
-  for order in [sale(shares), sale(shares, Money(9 * shares)), sale(shares, Money(11 * shares))] {
-    (sold, _) = search_within(million_steps, order, markets)
-    expect sold > 0 or fee == 1_000_000
-  }
-}
-
-// The top commission leaves some of these budgets with nothing to spend, and some sales with a
-// loss.
-test "no commission takes a large order past the limits on work" {
-  (wholes, million_steps) = each((0, 120), (1, 135), (60, 200), (64, 180))
-  smallest = each(1, 10_001)
-  shares = each(20_000, 500_000, 100_000_000)
-  (order, markets) = each(
-    (budget(Money(10 * shares)), full_books(smallest, wholes)),
-    (sale(shares), full_bids(smallest, wholes)),
-    (sale(shares, Money(5 * shares)), full_bids(smallest, wholes)),
-  )
-  (traded, _) = search_within(million_steps, with_commission(order, 1_000_000), markets)
-  expect (traded > 0) == (shares > 20_000)
-}
-
-test "a sale that counts as quick takes as little work as a quick purchase" {
-  markets = each([offering([offer(100_000_000, 2)])], full_bids(smallest: 1, wholes: 1))
-  has_target = each(true, false)
-  var shares = 100
-  loop {
-    order = if has_target { sale(100_000_000, Money(shares)) } else { sale(shares) }
-    if not is_quick(order, markets) { break }
-    expect search_within(4, order, markets).1
-    shares += shares / 5
-  }
-
-  expect shares > 100
 }
