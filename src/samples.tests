@@ -1,6 +1,7 @@
-// Short ways to write markets and orders in tests.
+// Short ways to write markets and orders in tests, and to read a split.
 import time { Timestamp }
-import ./market { Fee, Name, Offer, Offers, Price, Shares, Book }
+import ./basket { Basket }
+import ./market { Fee, Money, Name, Offer, Offers, Price, Shares, Book }
 import ./order { Budget, Order }
 
 pub fn offer(shares: Shares, price: Price) -> Offer { Offer { price, shares } }
@@ -22,3 +23,8 @@ pub fn sale(shares: Shares, target: Budget? = none, limit: Price? = none) -> Ord
 }
 
 pub fn with_commission(order: Order, commission: Fee?) -> Order { Order { ..order, commission } }
+
+// Returns the shares that are traded, and their cost or proceeds.
+pub fn totals_of(basket: Basket) -> (Int, Money) {
+  (basket.shares, if basket.order.is_sale() { basket.proceeds() } else { basket.cost })
+}

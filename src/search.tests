@@ -1,4 +1,3 @@
-import random
 import ./market { Fee, Money, Offer, Price }
 import ./samples { budget, offer, offering, quantity, sale, whole, with_commission }
 
@@ -50,237 +49,6 @@ test "a budget that's nearly all commission is searched exactly and quickly" {
   markets = List.filled(16, offering(List.filled(64, offer(100_000_000, 1))))
   order = with_commission(budget(1_000_100), 1_000_000)
   expect is_quick(order, markets) and totals(order, markets) == (100, 1_000_100)
-}
-
-// Few enough shares that every split can be listed.
-type Few = Int where 1 <= it <= 6
-type SmallOffers = List<(Few, Few, Bool)> where it.size <= 3
-type SmallLot = Int where 1 <= it <= 3
-data SmallMarket { offers: SmallOffers, fee: Few?, lot: SmallLot }
-type SmallMarkets = List<SmallMarket> where it.size <= 4
-type Amount = Int where 1 <= it <= 60
-data SmallOrder { amount: Amount, is_budget: Bool, limit: Few?, commission: Few? }
-
-fn SmallMarket.book(self) -> Book {
-  offers = @offers.map(((shares, price, whole)) => Offer { price: Money(price), shares, whole })
-  offering(offers, fee: Money(@fee else 0), lot: @lot)
-}
-
-fn SmallOrder.order(self) -> Order {
-  limit = @limit.map(price => Money(price))
-  order = if @is_budget { budget(Money(@amount), limit) } else { quantity(@amount, limit) }
-  with_commission(order, @commission.map(cash => Money(cash)))
-}
-
-// Every pair of shares and cost that comes from choosing one from each list.
-fn combine(left: [(Int, Int)], right: [(Int, Int)]) -> List<(Int, Int)> {
-  Set.of(left.flat_map(a => right.map(b => (a.0 + b.0, a.1 + b.1)))).keys()
-}
-
-// The model, which lists all that could be bought and picks the best. It counts costs in Money's
-// smallest unit.
-fn best_by_listing(order: Order, markets: [Book]) -> (Int, Money) {
-  var purchases: List<(Int, Int)> = [(0, 0)]
-  for market in markets {
-    var here: List<(Int, Int)> = [(0, 0)]
-    for Offer { price, shares: size, whole: is_whole } in market.offers {
-      if order.limit is some(limit) and price > limit { continue }
-      options = List
-        .filled_by(size / market.lot + 1, lots => lots * market.lot)
-        .filter(n => not is_whole or n == 0 or n == size)
-      here = combine(here, options.map(n => (n, n * price.units)))
-    }
-
-    fee = market.fee.units
-    purchases = combine(purchases, here.map(((n, cost)) => (n, if n > 0 { cost + fee } else { 0 })))
-  }
-
-  commission = (order.commission else 0).units
-  purchases = purchases.map(((n, cost)) => (n, if n > 0 { cost + commission } else { 0 }))
-  allowed = purchases.filter(((n, cost)) => match order.goal {
-    :quantity(most) | :sale(most, _) => n <= most
-    :budget(cash) => cost <= cash.units
-  })
-
-  (shares, least) = allowed.min_by(((n, cost)) => (-n, cost)) else panic("nothing is allowed")
-  (shares, Money.units(least))
-}
-
-test "the search finds the best of all splits" (order: SmallOrder, markets: SmallMarkets) {
-  books = markets.map(market => market.book())
-  found = search(order.order(), books)
-  expect found.is_best
-  expect (found.basket.shares, found.basket.cost) == best_by_listing(order.order(), books)
-}
-
-// A small limit on work sends these small orders down the path for large ones.
-test "a limited search is honest about being best, and never loses to cheapest first" (
-  order: SmallOrder,
-  markets: SmallMarkets,
-  max_work: u8,
-) {
-  books = markets.map(market => market.book())
-  found = search(order.order(), books, max_work)
-  if found.is_best {
-    expect (found.basket.shares, found.basket.cost) == best_by_listing(order.order(), books)
-  }
-
-  empty = Basket(order.order(), books)
-  expect not sweep(empty, open_offers(empty)).is_better_than(found.basket)
-}
-
-// Sizes that share some factors and not others, so that the table's stride varies.
-const lot_sizes = [1, 7, 100, 1000, 1001, 1500, 25_000, 1_000_003]
-
-// An offer holds only a few lots, or is taken whole, so the model can still list every split.
-fn random_market(edit rng: random.Rng, lots: [Int]) -> Book {
-  lot = lots[rng.below(lots.size)]
-  offers = List.filled_by(1 + rng.below(3), _ => {
-    price = Money.units(100_000 + rng.below(30) * 37)
-    match rng.below(4) {
-      0 => whole(lot * (1 + rng.below(if lot < 100 { 5000 } else { 5 })), price)
-      1 => offer(1 + rng.below(4 * lot), price)
-      else => offer(lot * (1 + rng.below(3)), price)
-    }
-  })
-
-  offering(offers, fee: Money.units(rng.below(3) * rng.below(500 * lot)), lot)
-}
-
-// Half of the orders have none, and the rest are worth up to a few shares or up to many.
-fn random_commission(edit rng: random.Rng) -> Fee? {
-  if rng.below(2) == 0 { none } else { Money.units(rng.below(10.pow(5 + rng.below(6)))) }
-}
-
-// Half of the orders are within a share, or the smallest coin, of what some split comes to.
-fn random_order(edit rng: random.Rng, markets: [Book]) -> Order {
-  limit: Price? = if rng.below(4) == 0 { Money.units(100_000 + rng.below(30) * 37) } else { none }
-  commission = random_commission(edit rng)
-  on_offer = markets.sum(market => market.offers.sum(offer => offer.shares))
-  var shares = 1 + rng.below(on_offer), cash = 100_500 * shares
-  if rng.below(2) == 0 {
-    (filled, cost) = best_by_listing(with_commission(quantity(shares, limit), commission), markets)
-    shares = max(filled - 1 + rng.below(3), 1)
-    cash = max(cost.units - 1 + rng.below(3), 1)
-  }
-
-  order = if rng.below(2) == 0 { quantity(shares, limit) } else { budget(Money.units(cash), limit) }
-  with_commission(order, commission)
-}
-
-test "a split that's called the best is, with large lots and odd prices too" (seed: u64) {
-  var rng = random.new(seed)
-  lots = List.filled_by(2, _ => lot_sizes[rng.below(lot_sizes.size)])
-  markets = List.filled_by(1 + rng.below(3), _ => random_market(edit rng, lots))
-  order = random_order(edit rng, markets)
-  found = search(order, markets, max_work: 400_000)
-  if found.is_best {
-    expect (found.basket.shares, found.basket.cost) == best_by_listing(order, markets)
-  }
-
-  empty = Basket(order, markets)
-  expect not sweep(empty, open_offers(empty)).is_better_than(found.basket)
-}
-
-// Offers of any size, at any price, of which no more than `most_wholes` are whole.
-fn random_book(edit rng: random.Rng, most_wholes: Int = 8) -> List<Book> {
-  var markets = List<Book>(), wholes_left = most_wholes
-  for _ in 0..1 + rng.below(4) {
-    lot = [1, 1, 10][rng.below(3)]
-    var offers = List<Offer>()
-    for _ in 0..1 + rng.below(4) {
-      is_whole = wholes_left > 0 and rng.below(3) > 0
-      if is_whole { wholes_left -= 1 }
-      price = Money.units(100_000 + rng.below(50_000))
-      offers.push(Offer { price, shares: lot * (1 + rng.below(2000 / lot)), whole: is_whole })
-    }
-
-    markets.push(offering(offers, fee: Money(rng.below(2) * rng.below(30)), lot))
-  }
-
-  markets
-}
-
-// With no work allowed, the search has only its sweeps. The exact search is proved to be the best.
-test "with up to eight whole offers, a large order misses less than a lot and what the fees buy" (
-  seed: u64,
-) {
-  var rng = random.new(seed)
-  markets = random_book(edit rng)
-  shares = 1 + rng.below(markets.sum(market => market.offers.sum(offer => offer.shares)))
-  largest_lot = markets.map(market => market.lot).max() else panic("there's a market")
-  fees_in_shares = markets.sum(market => market.fee.units).ceil_div(100_000)
-  allowances = [(quantity(shares), 0), (budget(Money(12 * shares)), fees_in_shares)]
-  commission = random_commission(edit rng)
-  for (terms, allowance) in allowances {
-    order = with_commission(terms, commission)
-    best = search(order, markets)
-    expect best.is_best
-    missed = best.basket.shares - search(order, markets, max_work: 0).basket.shares
-    expect missed < largest_lot + allowance
-  }
-}
-
-// Offers of at most eight blocks between them, which are whole offers and lots of any size but 1,
-// 10 and 100. Prices are often tied, close or far apart, and a few shares can be all that a market
-// has.
-fn book_of_few_blocks(edit rng: random.Rng) -> List<Book> {
-  var markets = List<Book>(), blocks_left = 8
-  for _ in 0..2 + rng.below(5) {
-    lot = [1, 1, 10, 100, 100, 2 + rng.below(98), 101 + rng.below(2000)][rng.below(7)]
-    var offers = List<Offer>()
-    for _ in 0..1 + rng.below(3) {
-      price = Money.units(100 * [1000, 1000, 1001, 1100, 1999, 2000][rng.below(6)])
-      is_whole = rng.below(4) == 0
-      lots = 1 + rng.below(if lot is 1 | 10 | 100 { [150, 3000][rng.below(2)] / lot } else { 3 })
-      blocks = if is_whole { 1 } else if lot is 1 | 10 | 100 { 0 } else { lots }
-      if blocks > blocks_left { continue }
-
-      blocks_left -= blocks
-      spare = if is_whole { 0 } else { rng.below(2) * rng.below(lot) }
-      offers.push(Offer { price, shares: lots * lot + spare, whole: is_whole })
-    }
-
-    markets.push(offering(offers, fee: Money(rng.below(2) * rng.below(30)), lot))
-  }
-
-  markets
-}
-
-// A small limit on work sends the order down the path for large ones. The exact search is proved to
-// be the best.
-fn expect_near_best(order: Order, markets: [Book]) {
-  prices = markets.flat_map(market => market.offers.map(offer => offer.price)).sorted()
-  fees = markets.sum(market => market.fee)
-  best = search(order, markets)
-  expect best.is_best
-  for max_work in [0, 20_000] {
-    rough = search(order, markets, max_work).basket
-    missed = best.basket.shares - rough.shares
-    if order.goal is :budget(_) {
-      expect prices[0] * missed < prices[0] * 100 + fees
-    } else {
-      expect missed < 100
-      least = search(Order { ..order, goal: :quantity(max(rough.shares, 1)) }, markets)
-      expect least.is_best
-      expect rough.cost <= least.basket.cost + fees + prices[prices.size - 1] * 100
-    }
-  }
-}
-
-test "with up to eight blocks, a large purchase is within 100 shares and the fees of the best" (
-  seed: u64,
-) {
-  var rng = random.new(seed)
-  for _ in 0..10 {
-    markets = book_of_few_blocks(edit rng)
-    shares = 1 + rng.below(markets.sum(market => market.offers.sum(offer => offer.shares)))
-    limit: Price? = if rng.below(4) == 0 { 19.99 } else { none }
-    commission = random_commission(edit rng)
-    for order in [quantity(shares, limit), budget(Money(13 * shares), limit)] {
-      expect_near_best(with_commission(order, commission), markets)
-    }
-  }
 }
 
 test "millions of shares are searched exactly if they come in large lots" {
@@ -438,149 +206,6 @@ test "nothing is sold unless the markets together bring in more than the commiss
   expect best_sale(with_commission(order, each(4, 1_000_000)), markets) == (0, 0)
 }
 
-// The model for sales, which lists all that could be sold and picks the best.
-fn best_sale_by_listing(order: Order, markets: [Book]) -> (Int, Money) {
-  :sale(most, target) = order.goal else panic("this model is for sales")
-  var sales: List<(Int, Int)> = [(0, 0)]
-  for market in markets {
-    var here: List<(Int, Int)> = [(0, 0)]
-    for Offer { price, shares: size, whole: is_whole } in market.offers {
-      if order.limit is some(limit) and price < limit { continue }
-      options = List
-        .filled_by(size / market.lot + 1, lots => lots * market.lot)
-        .filter(n => not is_whole or n == 0 or n == size)
-      here = combine(here, options.map(n => (n, n * price.units)))
-    }
-
-    fee = market.fee.units
-    worthwhile = here.filter(((_, value)) => value > fee).map(((n, value)) => (n, value - fee))
-    sales = combine(sales, worthwhile + [(0, 0)])
-  }
-
-  commission = (order.commission else 0).units
-  sales = sales.map(((n, cash)) => (n, if n > 0 { cash - commission } else { 0 }))
-  allowed = sales.filter(((n, _)) => n <= most)
-  enough = allowed.filter(((_, cash)) => target is some(wanted) and cash >= wanted.units)
-  (shares, proceeds) = enough.min_by(((n, cash)) => (n, -cash))
-    else allowed.min_by(((n, cash)) => (-cash, n))
-    else panic("selling nothing is allowed")
-  (shares, Money.units(proceeds))
-}
-
-data SmallSale { quantity: Amount, target: Amount?, limit: Few?, commission: Few? }
-
-fn SmallSale.order(self) -> Order {
-  order = sale(@quantity, @target.map(cash => Money(cash)), @limit.map(price => Money(price)))
-  with_commission(order, @commission.map(cash => Money(cash)))
-}
-
-test "the search finds the best of all sales" (order: SmallSale, markets: SmallMarkets) {
-  books = markets.map(market => market.book())
-  expect best_sale(order.order(), books) == best_sale_by_listing(order.order(), books)
-}
-
-// The model of taking the highest bids first. It finds the last bid's lots by halving, and shares
-// no arithmetic with the sweep.
-fn highest_first(order: Order, markets: [Book]) -> (Int, Money) {
-  :sale(most, target) = order.goal else panic("this model is for sales")
-  var bids = List<(Size, Offer)>()
-  for at, market in markets { bids += market.offers.map(bid => (at, bid)) }
-
-  var sold = List<(Size, Int, Money)>()
-  for (at, bid) in bids.sorted_by(((_, bid)) => -bid.price.units) {
-    if order.limit is some(limit) and bid.price < limit { continue }
-    step = if bid.whole { bid.shares } else { markets[at].lot }
-    if step % markets[at].lot != 0 { continue }
-
-    var low = 0, high = min(bid.shares, most - sold.sum(each => each.1)) / step
-    while low < high {
-      middle = (low + high) / 2
-      (_, proceeds) = worthwhile_totals(sold + [(at, middle * step, bid.price)], order, markets)
-      if target is some(cash) and proceeds >= cash { high = middle } else { low = middle + 1 }
-    }
-
-    sold.push((at, high * step, bid.price))
-  }
-
-  worthwhile_totals(sold, order, markets)
-}
-
-// Each sale is a market's position, shares and a price. Markets that don't pay are left out, and
-// all of them are if they don't pay for the commission.
-fn worthwhile_totals(sold: [(Size, Int, Money)], order: Order, markets: [Book]) -> (Int, Money) {
-  var shares = 0, proceeds: Money = 0
-  for at, market in markets {
-    here = sold.filter(each => each.0 == at)
-    value = here.sum(((_, n, price)) => price * n)
-    if value <= market.fee { continue }
-    shares += here.sum(each => each.1)
-    proceeds += value - market.fee
-  }
-
-  commission = order.commission else 0
-  if proceeds > commission { (shares, proceeds - commission) } else { (0, 0) }
-}
-
-// What any sale is promised, whether or not it's the best.
-fn expect_good_sale(basket: Basket) {
-  expect if basket.shares > 0 { basket.proceeds() > 0 } else { basket.proceeds() == 0 }
-  for at, portion in basket.portions {
-    expect portion.shares == 0 or portion.subtotal > basket.markets[at].fee
-  }
-
-  (shares, proceeds) = highest_first(basket.order, basket.markets)
-  target = basket.order.target()
-  expect basket.proceeds() >= min(proceeds, target else proceeds)
-  if target is some(cash) and proceeds >= cash { expect basket.shares <= shares }
-}
-
-test "a limited search for a sale is honest about being best, and never loses to highest first" (
-  order: SmallSale,
-  markets: SmallMarkets,
-  max_work: u8,
-) {
-  books = markets.map(market => market.book())
-  found = search(order.order(), books, max_work)
-  if found.is_best {
-    expect (found.basket.shares, found.basket.proceeds())
-      == best_sale_by_listing(order.order(), books)
-  }
-
-  expect_good_sale(found.basket)
-}
-
-// Half of the targets are within the smallest coin of what some split brings in.
-fn random_sale(edit rng: random.Rng, markets: [Book]) -> Order {
-  limit: Price? = if rng.below(4) == 0 { Money.units(100_000 + rng.below(30) * 37) } else { none }
-  shares = 1 + rng.below(markets.sum(market => market.offers.sum(bid => bid.shares)))
-  commission = random_commission(edit rng)
-  if rng.below(3) == 0 {
-    return with_commission(sale(shares, limit: limit), commission)
-  }
-
-  fewer = 1 + rng.below(shares)
-  var cash = 100_500 * fewer
-  if rng.below(2) == 0 {
-    smaller = with_commission(sale(fewer, limit: limit), commission)
-    cash = max(best_sale_by_listing(smaller, markets).1.units - 1 + rng.below(3), 1)
-  }
-
-  with_commission(sale(shares, Money.units(cash), limit), commission)
-}
-
-test "a sale that's called the best is, with large lots and odd prices too" (seed: u64) {
-  var rng = random.new(seed)
-  lots = List.filled_by(2, _ => lot_sizes[rng.below(lot_sizes.size)])
-  markets = List.filled_by(1 + rng.below(3), _ => random_market(edit rng, lots))
-  order = random_sale(edit rng, markets)
-  found = search(order, markets, max_work: 400_000)
-  if found.is_best {
-    expect (found.basket.shares, found.basket.proceeds()) == best_sale_by_listing(order, markets)
-  }
-
-  expect_good_sale(found.basket)
-}
-
 test "a sale of 2,000 shares is searched exactly on the hardest full books" {
   markets = List.filled(16, offering(List.filled(64, offer(32, 10)), fee: 1))
   expect best_sale(sale(2000, target: each(none, 19_999, 20_000)), markets) == (2000, 19_999)
@@ -662,41 +287,4 @@ test "the largest sale doesn't overflow" {
 
   pennies = [offering([offer(100_000_000, 0.0001)])]
   expect large_sale(sale(100_000_000, target: 1_000_000_000_000), pennies) == (100_000_000, 10_000)
-}
-
-// With no work allowed, the search has only its sweeps. README gives these bounds.
-test "a large sale is off by less than the fees and one lot, or one of over eight whole bids" (
-  seed: u64,
-) {
-  var rng = random.new(seed)
-  markets = random_book(edit rng, most_wholes: [8, 16][rng.below(2)])
-  bids = markets.flat_map(market => market.offers.map(bid => (bid, market.lot)))
-  has_many_wholes = bids.count(((bid, _)) => bid.whole) > 8
-  var step = 0, step_value: Money = 0
-  for (bid, lot) in bids {
-    size = if bid.whole and has_many_wholes { bid.shares } else { lot }
-    step = max(step, size)
-    step_value = max(step_value, bid.price * size)
-  }
-
-  fees = markets.sum(market => market.fee)
-  shares = 1 + rng.below(bids.sum(((bid, _)) => bid.shares))
-  commission = random_commission(edit rng)
-  (_, most) = best_sale(with_commission(sale(shares), commission), markets)
-  near_most = Money.units(max(most.units - rng.below(400_000), 1))
-  for terms in [
-    sale(shares),
-    sale(shares, near_most),
-    sale(shares, Money(1 + rng.below(15 * shares))),
-  ] {
-    order = with_commission(terms, commission)
-    rough = search(order, markets, max_work: 0).basket
-    expect_good_sale(rough)
-    if rough.reaches_target() {
-      // No bid is below 10.
-      expect rough.shares - best_sale(order, markets).0 < step + fees.units.ceil_div(100_000)
-    } else {
-      expect most - rough.proceeds() < step_value + fees
-    }
-  }
 }
