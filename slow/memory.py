@@ -8,7 +8,7 @@ import json
 import random
 
 from harness import FULL_BOARD_MB, MARKETS, ONLY_OFFERS_MB
-from harness import evenly, preview, running, signed, snapshot
+from harness import evenly, request, running, sized_terms, snapshot, terms
 
 
 def try_every_size(has_bids, most_mb):
@@ -17,7 +17,8 @@ def try_every_size(has_bids, most_mb):
     rows = [(market, f"S{n}".ljust(24, "X")) for n in range(15_625) for market in MARKETS]
     with running("1h") as server:
         for size in [*range(1, 17), *range(20, 65, 4)]:
-            server.store_all(snapshot(*row, size, size if has_bids else None) for row in rows)
+            sized = sized_terms(size, size if has_bids else None)
+            server.store_all(snapshot(*row, sized) for row in rows)
             rows = [row for row in rows if rng.random() > 0.01]
         server.check_peak(most_mb)
 
@@ -29,7 +30,7 @@ def try_coming_and_going(has_bids, most_mb):
     def drawn(round, n, name_size, fewest, most):
         bids = rng.randint(fewest, most) if has_bids else None
         symbol = f"{round}.{n // 16}".ljust(name_size, "X")
-        return snapshot(MARKETS[n % 16], symbol, rng.randint(fewest, most), bids)
+        return snapshot(MARKETS[n % 16], symbol, sized_terms(rng.randint(fewest, most), bids))
 
     with running("500ms") as server:
         for round in range(12):
@@ -42,13 +43,13 @@ def try_coming_and_going(has_bids, most_mb):
 
 def try_waiting_orders(rate, size, most_mb):
     """A sale to just two whole bids has the longest table that the limit on work allows."""
-    bids = '[{"price":9,"shares":440001,"whole":true},{"price":9,"shares":440002,"whole":true}]'
+    bids = [{"price": 9, "shares": shares, "whole": True} for shares in [440_001, 440_002]]
     sale = {"side": "sell", "quantity": 880_003}
     with running("10m") as server:
         server.store_all(snapshot(market, "DEEP") for market in MARKETS)
-        server.store_all(iter([signed(MARKETS[0], "LONG", f'"offers":[],"bids":{bids}')]))
+        server.store_all([snapshot(MARKETS[0], "LONG", terms(fee=1, lot=1, offers=[], bids=bids))])
         for symbol, order in [("DEEP", {"quantity": 100_001}), ("LONG", sale)]:
-            orders = evenly(server.app, rate, 3, lambda n: preview(n, symbol, order, size))
+            orders = evenly(server.app, rate, 3, lambda n: request(n, symbol, order, size))
             statuses = {json.loads(reply)["status"] for _, reply in server.play(orders)}
             assert statuses and statuses <= {"ok", "too_short", "busy"}, statuses
         server.check_peak(most_mb)

@@ -8,7 +8,7 @@ import json
 import time
 from collections import Counter
 
-from harness import FULL_BOARD_MB, MARKETS, evenly, preview, running, snapshot
+from harness import FULL_BOARD_MB, MARKETS, evenly, request, running, snapshot
 
 # A pause of 25 ms would overflow the feed's socket.
 LONGEST_WAIT = 0.02
@@ -19,7 +19,7 @@ def send_new_stocks(server, seconds):
 
     def ask(n):
         sent_at[str(n)] = time.time()
-        return preview(n, "NEW0", {"quantity": 1})
+        return request(n, "NEW0", {"quantity": 1})
 
     feed = evenly(server.feed, 10_000, seconds, lambda n: snapshot(MARKETS[n % 16], f"NEW{n}"))
     statuses, longest = Counter(), 0

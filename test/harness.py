@@ -1,4 +1,4 @@
-"""Starts the built server with 16 markets, and sends it traffic at set times."""
+"""Starts the built server and talks to it, for the scripts here and in slow/."""
 import heapq
 import hmac
 import itertools
@@ -9,13 +9,16 @@ import socket
 import struct
 import subprocess
 import time
+from collections import Counter
 from contextlib import contextmanager
 from datetime import datetime, timezone
+from decimal import Decimal
 
 KEY = "a-key-just-for-this-test"
 PREVIEW_PORT = int(os.environ["PORT"])
 FEED_PORT = PREVIEW_PORT + 1
 MARKETS = [f"M{n}" for n in range(16)]
+MAX_DATAGRAM = 65_507
 IN_FLIGHT = 16  # few enough that the socket's buffer never overflows
 SO_TIMESTAMP = 29  # on Linux
 
@@ -28,21 +31,32 @@ FULL_SIDE = [{"price": (1000 + n) / 100, "shares": 100 + n} for n in range(64)]
 SIDES = [json.dumps(FULL_SIDE[:n], separators=(",", ":")) for n in range(65)]
 
 
-def snapshot(market, symbol, offers=64, bids=64):
-    """Returns a signed snapshot that's dated now. It has no `bids` member if that's None."""
+def terms(**members):
+    """Returns a snapshot's fee, lot, offers and any bids, as members of a JSON object."""
+    return json.dumps(members)[1:-1]
+
+
+def sized_terms(offers=64, bids=64):
+    """Like `terms`, but fast enough to fill a board. There's no `bids` member if that's None."""
     sides = f'"offers":{SIDES[offers]}' + ("" if bids is None else f',"bids":{SIDES[bids]}')
-    return signed(market, symbol, sides)
+    return f'"fee":1,"lot":1,{sides}'
 
 
-def signed(market, symbol, sides):
-    as_of = datetime.now(timezone.utc).isoformat()
-    body = f'{{"market":"{market}","symbol":"{symbol}","as_of":"{as_of}","fee":1,"lot":1,{sides}}}'
-    return hmac.digest(KEY.encode(), body.encode(), "sha256").hex().encode() + b" " + body.encode()
+def timestamp(seconds):
+    return datetime.fromtimestamp(seconds, timezone.utc).isoformat(timespec="microseconds")
 
 
-def preview(id, symbol, order, size=1200):
-    request = {"type": "preview", "id": str(id), "symbol": symbol, **order}
-    return json.dumps(request).ljust(size).encode()
+def snapshot(market, symbol, members=sized_terms(), as_of=None):
+    """Returns a signed datagram with these `terms`. By default it's full, and dated now."""
+    as_of = as_of or timestamp(time.time())
+    body = f'{{"market":"{market}","symbol":"{symbol}","as_of":"{as_of}",{members}}}'.encode()
+    return hmac.digest(KEY.encode(), body, "sha256").hex().encode() + b" " + body
+
+
+def request(id, symbol, order, size=1200):
+    """Returns a datagram for the previews' port, padded to this size."""
+    members = {"type": "preview", "id": str(id), "symbol": symbol, **order}
+    return json.dumps(members).ljust(size).encode()
 
 
 def connect(port):
@@ -54,30 +68,47 @@ def connect(port):
     return client
 
 
-class Server:
-    def __init__(self, pid):
-        self.pid, self.feed, self.app = pid, connect(FEED_PORT), connect(PREVIEW_PORT)
+def receive(client):
+    return json.loads(client.recv(MAX_DATAGRAM), parse_float=Decimal)
 
-    def store_all(self, snapshots):
-        """Sends the snapshots as fast as they're taken. Each has to be stored."""
+
+class Server:
+    def __init__(self, process):
+        self.process, self.feed, self.app = process, connect(FEED_PORT), connect(PREVIEW_PORT)
+
+    def ask(self, datagram):
+        """Sends a request, and returns its reply."""
+        self.app.send(datagram)
+        return receive(self.app)
+
+    def publish(self, snapshots):
+        """Sends the snapshots as fast as they're taken, and counts the receipts by status."""
+        snapshots, statuses = iter(snapshots), Counter()
         while batch := list(itertools.islice(snapshots, IN_FLIGHT)):
             for datagram in batch:
                 self.feed.send(datagram)
-            for _ in batch:
-                receipt = self.feed.recv(1000)
-                assert receipt.startswith(b'{"status":"stored"'), receipt
+            statuses.update(receive(self.feed)["status"] for _ in batch)
+        return statuses
+
+    def store_all(self, snapshots):
+        statuses = self.publish(snapshots)
+        assert set(statuses) == {"stored"}, statuses
 
     def fill(self, sizes):
         """Stores 250,000 snapshots. `sizes` gives each its numbers of offers and bids."""
-        stocks = range(15_625)
-        self.store_all(snapshot(market, f"S{n}", *sizes()) for n in stocks for market in MARKETS)
+        rows = ((market, f"S{n}") for n in range(15_625) for market in MARKETS)
+        self.store_all(snapshot(*row, sized_terms(*sizes())) for row in rows)
+
+    def memory_kb(self, figure):
+        """The figure is VmRSS for what's resident now, or VmHWM for its peak."""
+        with open(f"/proc/{self.process.pid}/status") as status:
+            [kb] = [int(line.split()[1]) for line in status if line.startswith(f"{figure}:")]
+        return kb
 
     def check_peak(self, most_mb):
-        with open(f"/proc/{self.pid}/status") as status:
-            [peak_kb] = [int(line.split()[1]) for line in status if line.startswith("VmHWM:")]
-
-        print(f"a peak of {peak_kb * 1024 / 1e6:.0f} MB, where {most_mb:.0f} MB is allowed")
-        assert peak_kb * 1024 <= most_mb * 1e6
+        peak_mb = self.memory_kb("VmHWM") * 1024 / 1e6
+        print(f"a peak of {peak_mb:.0f} MB, where {most_mb:.0f} MB is allowed")
+        assert peak_mb <= most_mb
 
     def play(self, *streams):
         """Sends the streams' datagrams, and yields each reply with the time that it arrived.
@@ -93,7 +124,7 @@ class Server:
     def replies_until(self, end):
         while ready := select.select([self.feed, self.app], [], [], max(end - time.time(), 0))[0]:
             for client in ready:
-                reply, [(_, _, stamp)], _, _ = client.recvmsg(65536, 64)
+                reply, [(_, _, stamp)], _, _ = client.recvmsg(MAX_DATAGRAM, 64)
                 seconds, micros = struct.unpack("ll", stamp)
                 yield seconds + micros / 1e6, reply
 
@@ -104,9 +135,9 @@ def evenly(client, rate, seconds, make, start=0):
 
 
 @contextmanager
-def running(max_age=None):
+def running(max_age=None, markets=MARKETS):
     """The server gets at most four cores, so that the same load is too much on any machine."""
-    command = [os.environ["PROGRAM"], *(f"--market={market}" for market in MARKETS)]
+    command = [os.environ["PROGRAM"], *(f"--market={market}" for market in markets)]
     command += ["--listen", f"127.0.0.1:{PREVIEW_PORT}", "--feed", f"127.0.0.1:{FEED_PORT}"]
     command += ["--max-age", max_age] if max_age else []
     process = subprocess.Popen(
@@ -117,7 +148,7 @@ def running(max_age=None):
     )
     try:
         assert process.stdout.readline() == b"ready\n"
-        yield Server(process.pid)
+        yield Server(process)
     finally:
         process.kill()
         process.wait()

@@ -3,52 +3,26 @@
 
 Each quote is checked against the snapshots with Python's own decimals.
 """
-import hmac
 import json
-import os
 import random
 import select
-import socket
-import subprocess
 import time
-from datetime import datetime, timezone
 from decimal import Decimal
 
-KEY = "a-key-just-for-this-test"
-PREVIEW_PORT = int(os.environ["PORT"])
-FEED_PORT = PREVIEW_PORT + 1
-MARKETS = [f"M{n:02}".ljust(24, "X") for n in range(16)]
-MAX_DATAGRAM = 65507
+from harness import FEED_PORT, MAX_DATAGRAM, PREVIEW_PORT
+from harness import connect, receive, request, running, snapshot, terms, timestamp
+
+LONGEST_NAMES = [f"M{n:02}".ljust(24, "X") for n in range(16)]
+LONGEST_ID = "i" * 64
 
 
-def connect(port):
-    client = socket.socket(socket.AF_INET, socket.SOCK_DGRAM)
-    client.connect(("127.0.0.1", port))
-    client.settimeout(10)
-    return client
-
-
-def exchange(port, datagram):
-    with connect(port) as client:
-        client.send(datagram)
-        return json.loads(client.recv(MAX_DATAGRAM), parse_float=Decimal)
-
-
-def publish(symbol, make_terms):
-    """Gives every market a snapshot of the symbol, and returns them by market."""
-    books = {}
-    for market in MARKETS:
-        as_of = datetime.now(timezone.utc).strftime("%Y-%m-%dT%H:%M:%S.%f999Z")  # at its longest
-        body = json.dumps({"market": market, "symbol": symbol, "as_of": as_of, **make_terms()})
-        signature = hmac.new(KEY.encode(), body.encode(), "sha256").hexdigest()
-        receipt = exchange(FEED_PORT, f"{signature} {body}".encode())
-        assert receipt["status"] == "stored", receipt
-        books[market] = json.loads(body, parse_float=Decimal)
-    return books
-
-
-def request(symbol, order):
-    return json.dumps({"type": "preview", "id": "i" * 64, "symbol": symbol, **order}).encode()
+def store_books(server, symbol, make_book):
+    """Gives every market a snapshot of the symbol, and returns their books by market."""
+    books = {market: make_book() for market in LONGEST_NAMES}
+    longest_time = timestamp(time.time()).replace("+00:00", "999Z")
+    for market, book in books.items():
+        server.store_all([snapshot(market, symbol, terms(**book), longest_time)])
+    return json.loads(json.dumps(books), parse_float=Decimal)
 
 
 def check(quote, order, books):
@@ -86,9 +60,9 @@ def check(quote, order, books):
         assert quote["unspent_budget"] == order["budget"] - cost >= 0
 
 
-def preview(symbol, order, books):
+def checked_reply(server, symbol, order, books):
     started = time.monotonic()
-    reply = exchange(PREVIEW_PORT, request(symbol, order).ljust(MAX_DATAGRAM))
+    reply = server.ask(request(LONGEST_ID, symbol, order, MAX_DATAGRAM))
     elapsed = time.monotonic() - started
     assert reply["status"] == "ok" and reply["stale"] == [], reply
     check(reply["quote"], order, books)
@@ -96,7 +70,7 @@ def preview(symbol, order, books):
     return reply
 
 
-def random_terms(rng, most_shares, whole_odds):
+def random_book(rng, most_shares, whole_odds):
     offers = [
         {
             "price": rng.randint(1_000_000, 1_010_000) / 10_000,
@@ -108,129 +82,122 @@ def random_terms(rng, most_shares, whole_odds):
     return {"fee": rng.randint(0, 500) / 100, "lot": rng.choice([1, 1, 10, 100]), "offers": offers}
 
 
-def try_full_books():
+def try_full_books(server):
     rng = random.Random(1)
-    kinds = [("MIXED", 900, 0.2), ("BLOCKS", 10**6, 1), ("DEEP", 10**8, 0)]
+    kinds = [("MIXED", 900, 0.2), ("ALL_WHOLE", 10**6, 1), ("DEEP", 10**8, 0)]
     for symbol, most_shares, whole_odds in kinds:
-        books = publish(symbol, lambda: random_terms(rng, most_shares, whole_odds))
+        books = store_books(server, symbol, lambda: random_book(rng, most_shares, whole_odds))
         for quantity in [100, 1000, 5001, 100_001, 10**8]:
-            preview(symbol, {"quantity": quantity}, books)
-            preview(symbol, {"budget": quantity * 100, "limit": 100.5}, books)
-        preview(symbol, {"budget": 10**12}, books)
+            checked_reply(server, symbol, {"quantity": quantity}, books)
+            checked_reply(server, symbol, {"budget": quantity * 100, "limit": 100.5}, books)
+        checked_reply(server, symbol, {"budget": 10**12}, books)
         for goal in [{"quantity": 10**8}, {"budget": 10**12}, {"budget": 2 * 10**6}, {"budget": 1}]:
-            preview(symbol, {**goal, "commission": 10**6}, books)
+            checked_reply(server, symbol, {**goal, "commission": 10**6}, books)
 
 
-def try_eight_blocks():
+def try_eight_blocks(server):
     """One market has eight whole offers or odd lots, and the rest are full of round lots."""
     rng = random.Random(3)
     wholes = [{"price": 100, "shares": 10**6 + n, "whole": True} for n in range(8)]
     lots = [{"price": 100, "shares": 8_000_008}]
     for symbol, lot, offers in [("WHOLES", 1, wholes), ("LOTS", 1_000_001, lots)]:
         for most_shares in [10**5, 10**8]:
-            terms = [random_terms(rng, most_shares, 0) for _ in MARKETS[1:]]
-            books = publish(symbol, (terms + [{"fee": 1, "lot": lot, "offers": offers}]).pop)
+            unsent = [random_book(rng, most_shares, 0) for _ in LONGEST_NAMES[1:]]
+            unsent.append({"fee": 1, "lot": lot, "offers": offers})
+            books = store_books(server, symbol, unsent.pop)
             for quantity in [100_001, 9_999_999, 10**8]:
-                preview(symbol, {"quantity": quantity}, books)
-                preview(symbol, {"budget": quantity * 10**4}, books)
+                checked_reply(server, symbol, {"quantity": quantity}, books)
+                checked_reply(server, symbol, {"budget": quantity * 10**4}, books)
 
 
-def try_full_bids():
+def try_full_bids(server):
     rng = random.Random(2)
 
     def both_sides(most_shares, whole_odds):
-        bids = random_terms(rng, most_shares, whole_odds)["offers"]
-        return {**random_terms(rng, most_shares, whole_odds), "bids": bids}
+        bids = random_book(rng, most_shares, whole_odds)["offers"]
+        return {**random_book(rng, most_shares, whole_odds), "bids": bids}
 
-    kinds = [("MIXED.2", 900, 0.2), ("BLOCKS.2", 10**6, 1), ("DEEP.2", 10**8, 0)]
+    kinds = [("MIXED.2", 900, 0.2), ("ALL_WHOLE.2", 10**6, 1), ("DEEP.2", 10**8, 0)]
     for symbol, most_shares, whole_odds in kinds:
-        books = publish(symbol, lambda: both_sides(most_shares, whole_odds))
-        preview(symbol, {"quantity": 10**8}, books)
+        books = store_books(server, symbol, lambda: both_sides(most_shares, whole_odds))
+        checked_reply(server, symbol, {"quantity": 10**8}, books)
         for quantity in [100, 2000, 5001, 100_001, 10**8]:
             goals = [{}, {"target": quantity * 90, "limit": 100.5}, {"target": 10**12}]
-            for terms in goals + [{**goal, "commission": 10**6} for goal in goals]:
-                reply = preview(symbol, {"side": "sell", "quantity": quantity, **terms}, books)
+            for goal in goals + [{**goal, "commission": 10**6} for goal in goals]:
+                order = {"side": "sell", "quantity": quantity, **goal}
+                reply = checked_reply(server, symbol, order, books)
                 assert reply["is_best"] or quantity > 2000
 
 
-def try_longest_reply():
+def try_longest_reply(server):
     """Every offer is used, with as many digits as its price and size can have together."""
     offers = [{"price": 1_999_999.9999, "shares": 10**8 // 1024}] * 64
-    books = publish("LONGEST", lambda: {"fee": 10**6, "lot": 1, "offers": offers})
-    reply = preview("LONGEST", {"quantity": 10**8}, books)
+    books = store_books(server, "LONGEST", lambda: {"fee": 10**6, "lot": 1, "offers": offers})
+    reply = checked_reply(server, "LONGEST", {"quantity": 10**8}, books)
     assert sum(len(leg["fills"]) for leg in reply["quote"]["split"]) == 1024
 
 
-def try_enough_padding():
+def try_enough_padding(server):
     """README promises that 20,000 bytes is enough, so this makes every part of a reply long."""
     offers = [{"price": 1_999_999.9999, "shares": 100_000}] * 62
     offers += [{"price": 1_999_999.9999, "shares": 10_000}] * 2
-    publish("WIDEST", lambda: {"fee": 10**6, "lot": 1, "offers": offers, "bids": offers})
+    book = {"fee": 10**6, "lot": 1, "offers": offers, "bids": offers}
+    store_books(server, "WIDEST", lambda: book)
     sides = [{}, {"side": "sell"}]
-    for terms in sides + [{**side, "commission": 10**6} for side in sides]:
-        datagram = request("WIDEST", {"id": "\x01" * 64, "quantity": 10**8, **terms})
-        reply = exchange(PREVIEW_PORT, datagram.ljust(20_000))
+    for order in sides + [{**side, "commission": 10**6} for side in sides]:
+        reply = server.ask(request("\x01" * 64, "WIDEST", {"quantity": 10**8, **order}, 20_000))
         assert reply["status"] == "ok", reply
         assert sum(len(leg["fills"]) for leg in reply["quote"]["split"]) == 1024
 
 
-def try_junk():
+def try_junk(server):
     """Junk gets no reply, and the next datagram from the same sender is answered."""
     for junk in [b"", b"\xff" * MAX_DATAGRAM, b"[" * MAX_DATAGRAM]:
         with connect(FEED_PORT) as stranger, connect(PREVIEW_PORT) as app:
             stranger.send(junk)
             app.send(junk)
-            app.send(request("JUNK", {"quantity": 1}).ljust(1200))
-            assert json.loads(app.recv(MAX_DATAGRAM))["status"] == "ok"
-            publish("JUNK", lambda: {"fee": 0, "lot": 1, "offers": []})
+            app.send(request(LONGEST_ID, "JUNK", {"quantity": 1}))
+            assert receive(app)["status"] == "ok"
+            store_books(server, "JUNK", lambda: {"fee": 0, "lot": 1, "offers": []})
             assert select.select([stranger, app], [], [], 0)[0] == []
 
 
 def waiting_statuses(client):
     statuses = set()
     while select.select([client], [], [], 0)[0]:
-        statuses.add(json.loads(client.recv(MAX_DATAGRAM))["status"])
+        statuses.add(receive(client)["status"])
     return statuses
 
 
-def try_flood():
+def try_flood(server):
     """Large orders pile up until some are turned away, while the feed and small orders work."""
-    terms = {"fee": 1, "lot": 1, "offers": [{"price": 2, "shares": 9}]}
+    rng = random.Random(1)
+    store_books(server, "FLOODED", lambda: random_book(rng, 900, 0.2))
+    calm = {"fee": 1, "lot": 1, "offers": [{"price": 2, "shares": 9}]}
     statuses = set()
     deadline = time.monotonic() + 30
     with connect(PREVIEW_PORT) as flooder:
         while statuses != {"too_short", "busy"}:
             assert time.monotonic() < deadline, statuses
             for _ in range(100):
-                flooder.send(request("MIXED", {"quantity": 100_001}))
-            books = publish("CALM", lambda: terms)
-            assert preview("CALM", {"quantity": 9}, books)["quote"]["cost"] == 19
+                flooder.send(request(LONGEST_ID, "FLOODED", {"quantity": 100_001}, size=0))
+            books = store_books(server, "CALM", lambda: calm)
+            assert checked_reply(server, "CALM", {"quantity": 9}, books)["quote"]["cost"] == 19
 
             # These requests aren't padded, so one that was searched is too short for its quote.
             statuses |= waiting_statuses(flooder)
 
     time.sleep(2)
-    try_longest_reply()
+    try_longest_reply(server)
 
 
-def main():
-    command = [os.environ["PROGRAM"], "--max-age", "10m"]
-    command += ["--listen", f"127.0.0.1:{PREVIEW_PORT}", "--feed", f"127.0.0.1:{FEED_PORT}"]
-    command += [f"--market={market}" for market in MARKETS]
-    server = subprocess.Popen(command, env={**os.environ, "FEED_KEY": KEY}, stdout=subprocess.PIPE)
-    try:
-        assert server.stdout.readline() == b"ready\n"
-        try_full_books()
-        try_eight_blocks()
-        try_full_bids()
-        try_longest_reply()
-        try_enough_padding()
-        try_junk()
-        try_flood()
-        server.terminate()
-        assert server.wait(10) == 0
-    finally:
-        server.kill()
-
-
-main()
+with running("10m", LONGEST_NAMES) as server:
+    try_full_books(server)
+    try_eight_blocks(server)
+    try_full_bids(server)
+    try_longest_reply(server)
+    try_enough_padding(server)
+    try_junk(server)
+    try_flood(server)
+    server.process.terminate()
+    assert server.process.wait(10) == 0

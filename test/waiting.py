@@ -5,7 +5,7 @@ import random
 from collections import Counter
 from datetime import datetime
 
-from harness import MARKETS, evenly, preview, running, snapshot
+from harness import MARKETS, evenly, request, running, snapshot
 
 # What it may take to work out one quote and deliver it. That's about 20 ms on an idle machine, and
 # an order's wait is about 700 ms.
@@ -33,7 +33,7 @@ def try_steady_overload():
     with running("250ms") as server:
         feed = evenly(server.feed, 1600, 8, lambda n: snapshot(MARKETS[n % 16], "ACME"))
         order = {"quantity": 100_001}
-        orders = evenly(server.app, 500, 8, lambda n: preview(n, "ACME", order, 20_000))
+        orders = evenly(server.app, 500, 8, lambda n: request(n, "ACME", order, 20_000))
         replies = check_ages(server.play(feed, orders), 0.25)
 
     assert any(reply["status"] == "busy" for _, reply in replies)
@@ -54,7 +54,7 @@ def try_drawn_overload(seed):
         sale = {"side": "sell", "quantity": shares}
         purchases = [{"quantity": shares}, {"budget": 10 * shares}]
         sales = [sale, {**sale, "target": 9 * shares}]
-        return preview(n, "ACME", rng.choice(purchases + sales), 20_000)
+        return request(n, "ACME", rng.choice(purchases + sales), 20_000)
 
     def feed(market):
         rate, seconds = rng.randint(5, 100), rng.uniform(1, 3)
