@@ -1,4 +1,5 @@
 """Starts the built server and talks to it, for the scripts here and in slow/."""
+import fcntl
 import heapq
 import hmac
 import itertools
@@ -29,6 +30,15 @@ ONLY_OFFERS_MB = 440
 # The first n of a full snapshot's offers or bids, as JSON.
 FULL_SIDE = [{"price": (1000 + n) / 100, "shares": 100 + n} for n in range(64)]
 SIDES = [json.dumps(FULL_SIDE[:n], separators=(",", ":")) for n in range(65)]
+
+# `stet test` runs the scripts side by side. Each holds a lock on the program until it ends.
+PROGRAM_LOCK = open(os.environ["PROGRAM"], "rb")
+fcntl.flock(PROGRAM_LOCK, fcntl.LOCK_SH)
+
+
+def wait_until_alone():
+    """A script that times the server calls this, so that no other script takes up its cores."""
+    fcntl.flock(PROGRAM_LOCK, fcntl.LOCK_EX)
 
 
 def terms(**members):

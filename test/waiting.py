@@ -5,7 +5,7 @@ import random
 from collections import Counter
 from datetime import datetime
 
-from harness import MARKETS, evenly, request, running, snapshot
+from harness import MARKETS, evenly, request, running, snapshot, wait_until_alone
 
 # What it may take to work out one quote and deliver it. That's about 20 ms on an idle machine, and
 # an order's wait is about 700 ms.
@@ -69,6 +69,7 @@ def try_drawn_overload(seed):
             assert not {leg["market"] for leg in reply["quote"]["split"]} & set(reply["stale"])
 
 
+wait_until_alone()
 try_steady_overload()
 for seed in range(3):
     try_drawn_overload(seed)
