@@ -7,6 +7,7 @@ import serving
 import settings
 import shared_state
 import tasks
+import ./app
 import ./board { Markets, MaxAge, SharedBoard }
 import ./datagrams
 import ./feed
@@ -39,11 +40,11 @@ claim before board.new(markets, max_age) {
 }
 
 // A large order reads the clock and the board once its wait is over.
-claim before preview.Request.large_preview(_, _) inside semaphore.with_permit { true }
+claim before preview.large_preview(_, _) inside semaphore.with_permit { true }
 
 // Nothing is sent but the answer to a datagram.
 claim before Udp.reply(_, _, bytes) {
-  (any preview.answer(_) returned some(reply) { bytes == reply.bytes })
+  (any app.answer(_) returned some(reply) { bytes == reply.bytes })
     or any feed.answer(_, _) returned some(receipt) { bytes == receipt.bytes }
 }
 
@@ -64,7 +65,7 @@ fn main() -> u8 {
       () => {
         // If either socket fails, the other is given up too.
         tasks.cancel_when(
-          () => datagrams.serve(preview_socket, preview.answer),
+          () => datagrams.serve(preview_socket, app.answer),
           () => datagrams.serve(feed_socket, datagram => feed.answer(datagram, feed_key)),
         )
         tasks.is_canceled()

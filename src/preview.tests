@@ -1,6 +1,6 @@
 import time { Timestamp }
 import ./board
-import ./market { Snapshot }
+import ./market { Price, Shares, Side, Snapshot }
 import ./samples { offer }
 
 with SharedBoard = board.new(["EAST", "WEST"], 250ms), Turns = Semaphore.new(1)
@@ -41,7 +41,7 @@ fn reply_after(side: Side, quantity: Shares, meanwhile: concurrent fn()) -> Repl
     () => semaphore.with_permit(Turns, meanwhile),
     () => {
       _ = tasks.sleep(1ms)
-      request.reply()
+      respond(request)
     },
   )
   reply
