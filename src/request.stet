@@ -22,48 +22,38 @@ pub data Request is Json {
 
 pub data Invalid is Json { id: RequestId?, message: Text }
 
-pub fn Request.order(self) -> Order fails Invalid {
-  // JavaScript writes a misread number as null, so the investor may have meant to set a limit.
-  if @limit is some(none) {
-    fail Invalid { id: @id, message: "limit can't be null: leave it out for no limit" }
+// JavaScript writes a misread number as null, so the investor may have meant to set the member. A
+// lost limit would trade at any price, and a lost target would sell everything.
+fn Request.refuse_null<T: Copy>(self, name: Str, member: T??) -> T? fails Invalid {
+  if member is some(none) {
+    fail Invalid { id: @id, message: "{name} can't be null: leave it out for no {name}" }
   }
 
-  if @commission is some(none) {
-    fail Invalid { id: @id, message: "commission can't be null: leave it out for no commission" }
-  }
-
-  goal = match @side {
-    :buy => @purchase_goal()
-    :sell => @sale_goal()
-  }
-
-  Order { goal, limit: @limit else none, commission: @commission else none }
+  member else none
 }
 
-fn Request.purchase_goal(self) -> Goal fails Invalid {
-  if @target is not none {
+// Of several faults, the app is told of the first that's found here.
+pub fn Request.order(self) -> Order fails Invalid {
+  limit = @refuse_null("limit", @limit)
+  commission = @refuse_null("commission", @commission)
+  if @side == :buy and @target is not none {
     fail Invalid { id: @id, message: "only a sale can have a target" }
   }
 
-  match (@quantity, @budget) {
-    (some(quantity), none) => :quantity(quantity)
-    (none, some(budget)) => :budget(budget)
-    else => fail Invalid { id: @id, message: "give either a quantity or a budget" }
-  }
-}
-
-fn Request.sale_goal(self) -> Goal fails Invalid {
-  if @budget is not none {
+  if @side == :sell and @budget is not none {
     fail Invalid { id: @id, message: "a sale has a quantity, and no budget" }
   }
 
-  // A lost target would sell everything.
-  if @target is some(none) {
-    fail Invalid { id: @id, message: "target can't be null: leave it out for no target" }
+  target = @refuse_null("target", @target)
+  goal: Goal = match (@side, @quantity, @budget) {
+    (:buy, some(quantity), none) => :quantity(quantity)
+    (:buy, none, some(budget)) => :budget(budget)
+    (:buy, _, _) => fail Invalid { id: @id, message: "give either a quantity or a budget" }
+    (:sell, some(quantity), _) => :sale(quantity, target)
+    (:sell, none, _) => fail Invalid { id: @id, message: "a sale needs a quantity" }
   }
 
-  quantity = @quantity else fail Invalid { id: @id, message: "a sale needs a quantity" }
-  :sale(quantity, @target else none)
+  Order { goal, limit, commission }
 }
 
 // The order has the request's own side, quantity, budget, target, limit and commission. It lacks
