@@ -41,55 +41,48 @@ fn Preview.new(id: RequestId, order: Order, view: View) -> Preview {
   Preview { id, quote: Quote(found.basket), is_best: found.is_best, stale: view.stale }
 }
 
+// The preview is true to this request's order, and to the board as it stood when the clock was
+// read.
+spec fn Preview.answers(self, request: Request, order: Order) -> Bool {
+  @id == request.id
+    and request.asks_for(order)
+    and any Board.view(_, symbol, side, now) returned view {
+      symbol == request.symbol
+        and side == request.side
+        and Clock.now returned now
+        and @is_true(order, view)
+    }
+}
+
+fn current_view(request: Request) -> View {
+  shared_state.read(SharedBoard, board => board.view(request.symbol, request.side, Clock.now()))
+}
+
 // Returns none for a large order.
 fn quick_preview(request: Request, order: Order) -> Preview? {
-  claim if result is some(preview) {
-    preview.id == request.id
-      and any Board.view(_, symbol, side, now) returned view {
-        symbol == request.symbol
-          and side == request.side
-          and Clock.now returned now
-          and preview.is_true(order, view)
-      }
-  }
-
+  proved require request.asks_for(order)
+  claim if result is some(preview) { preview.answers(request, order) }
   claim if result is none { is_quick returned false } else { is_quick returned true }
 
-  view =
-    shared_state.read(SharedBoard, board => board.view(request.symbol, request.side, Clock.now()))
+  view = current_view(request)
   if is_quick(order, view.fresh) { Preview(request.id, order, view) } else { none }
 }
 
 // A long search runs on another thread, so that it holds up neither the feed nor small orders.
 // Returns none if it's canceled.
 fn large_preview(request: Request, order: Order) -> Preview? {
-  claim if result is some(preview) {
-    preview.id == request.id
-      and any Board.view(_, symbol, side, now) returned view {
-        symbol == request.symbol
-          and side == request.side
-          and Clock.now returned now
-          and preview.is_true(order, view)
-      }
-  }
+  proved require request.asks_for(order)
+  claim if result is some(preview) { preview.answers(request, order) }
 
-  view =
-    shared_state.read(SharedBoard, board => board.view(request.symbol, request.side, Clock.now()))
+  view = current_view(request)
   preview = cores.compute(() => Preview(request.id, order, view))
   prove if preview is some(made) { made.id == request.id and made.is_true(order, view) }
   preview
 }
 
 pub fn respond(request: Request) -> Reply {
-  // A quote is true to this request, and to the board as it stands when the clock is read.
   claim if result is :ok(preview) {
-    preview.id == request.id
-      and any Board.view(_, symbol, side, now) returned view {
-        symbol == request.symbol
-          and side == request.side
-          and Clock.now returned now
-          and any order: Order { request.asks_for(order) and preview.is_true(order, view) }
-      }
+    any order: Order { preview.answers(request, order) }
   }
 
   // Every valid request gets a quote, unless it's a large one. That's quoted only in its turn.
