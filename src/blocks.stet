@@ -5,7 +5,8 @@
 // at the lowest prices but for fewer than 100 shares, and with no regard to fees.
 import ./basket { Basket, Place }
 import ./market { max_shares }
-import ./sweep { combinations, max_combined, open_offers, step_at, sweep }
+import ./open_offers { open_offers }
+import ./sweep { combinations, max_combined, step_at, sweep }
 
 // Each divides the one before, so taking the largest first leaves no gap that could have been
 // filled.

@@ -7,8 +7,8 @@ part proofs/pieces, proofs/rivals, proofs/table
 
 import ./basket { Basket, Fill, Place, Portion }
 import ./market { max_shares }
+import ./open_offers { are_open_offers, charge_at, open_offers }
 import ./order { Order, sale_surcharge }
-import ./sweep { are_open_offers, open_offers, charge_at }
 
 // The most cells to update for one table. Each takes about a nanosecond and a byte.
 pub const max_work = 16_000_000

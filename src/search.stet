@@ -3,8 +3,9 @@ import ./basket { Basket }
 import ./blocks { block_sweep }
 import ./knapsack { Knapsack, most_shares }
 import ./market { Book }
+import ./open_offers { open_offers }
 import ./order { Order }
-import ./sweep { combined_sweep, improved_sweep, open_offers, sweep }
+import ./sweep { combined_sweep, improved_sweep, sweep }
 
 // `is_best` is false if the order was too large to compare every split.
 pub data Found { basket: Basket, is_best: Bool }

@@ -2,10 +2,11 @@
 import random
 import ../basket { Basket }
 import ../market { Book, Money, Price, Side }
+import ../open_offers { open_offers }
 import ../order { Order }
 import ../samples { budget, quantity, sale, totals_of, with_commission }
 import ../search { Found, search }
-import ../sweep { open_offers, sweep }
+import ../sweep { sweep }
 import ./generators {
   SmallMarkets, SmallTerms, books_of_few_blocks, books_of_few_wholes, books_of_large_lots,
   random_commission, random_order, random_shares, small_books, small_orders,
