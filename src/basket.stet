@@ -130,6 +130,12 @@ pub fn Basket.taken(self, place: Place) -> Size {
   @portions[place.market].fills[place.offer].shares
 }
 
+// The fewest shares that can be traded with an offer.
+pub fn Basket.step_at(self, place: Place) -> Size {
+  offer = @offer(place)
+  if offer.whole { offer.shares } else { @markets[place.market].lot }
+}
+
 // The fee that one more trade on this market would add.
 pub fn Basket.fee_due(self, market: Size) -> Money {
   if @portions[market].shares == 0 { @markets[market].fee } else { 0 }

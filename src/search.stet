@@ -1,11 +1,14 @@
 // Chooses which offers or bids an order takes. `Order.is_as_good` says which split is the best.
 import ./basket { Basket }
-import ./blocks { block_sweep }
+import ./combinations { combine_blocks, combine_wholes, few_blocks }
 import ./knapsack { Knapsack, most_shares }
 import ./market { Book }
 import ./open_offers { open_offers }
 import ./order { Order }
-import ./sweep { combined_sweep, improved_sweep, sweep }
+import ./sweep { improved_sweep, sweep }
+
+// A table of this much work takes about a third of a millisecond.
+const max_quick_work = 320_000
 
 // `is_best` is false if the order was too large to compare every split.
 pub data Found { basket: Basket, is_best: Bool }
@@ -21,20 +24,41 @@ pub fn search(order: Order, markets: [Book], max_work: Int = knapsack.max_work) 
     return Found { basket: everything.fill(empty), is_best: true }
   }
 
-  // A sweep that falls a few shares short can lose to a dear one that happens to fit, and still be
-  // the better start. So both are refined.
-  plain = refine(sweep(empty, open_offers(empty)), max_work / 2)
-  improved = refine(improved_sweep(empty), max_work / 2)
+  Found { basket: best_plan(empty, max_work), is_best: false }
+}
+
+// Returns the best of three quick plans, for an order that's too large to search exactly. Refining
+// a plan never makes it worse, so the result keeps every bound that one of them does.
+fn best_plan(take empty: Basket, max_work: Int) -> Basket {
+  proved require empty.is_empty()
+  claim result.is_for(old empty.order, old empty.markets) and result.covers_fees()
+  claim result.covers_commission()
+
+  // This plan keeps README.md's promise that a sale is no worse than taking the highest bids first.
+  by_price = open_offers(empty)
+  plain = refine(sweep(empty, by_price), max_work / 2)
+
+  // This one adds no bound, but is often better. Both are refined before they're compared, since a
+  // sweep that falls a few shares short can lose to a dear one that fits, and be the better start.
+  improved = refine(improved_sweep(empty, by_price), max_work / 2)
   var best = if improved.is_better_than(plain) { improved } else { plain }
 
-  combined = block_sweep(empty) else combined_sweep(empty)
+  // Combining blocks has the tighter bounds, but it's only for a purchase, and needs few of them.
+  combined = if not empty.order.is_sale() and few_blocks(empty, by_price) is some(blocks) {
+    // This keeps the bounds on a purchase's shares and cost among at most eight blocks. Every whole
+    // offer is a block, so it keeps the bound for at most eight whole offers too.
+    combine_blocks(empty, by_price, blocks)
+  } else {
+    // This keeps both bounds on a sale, and the one on a purchase's shares among at most eight
+    // whole offers. It has none on a purchase's cost.
+    combine_wholes(empty, by_price)
+  }
+
   if combined.is_better_than(best) { best = refine(combined, max_work / 2) }
 
   // A sale may not cover its commission. That's told last, since a sweep that doesn't can be
   // refined into one that does.
-  if empty.is_better_than(best) { best = empty }
-
-  Found { basket: best, is_best: false }
+  if empty.is_better_than(best) { empty } else { best }
 }
 
 // Returns a number of shares that the best split doesn't exceed. So a small target is searched
@@ -51,7 +75,7 @@ fn full_reach(empty: Basket) -> Size {
 // Whether `search` would take only a fraction of a millisecond, as it does for most orders.
 pub fn is_quick(order: Order, markets: [Book]) -> Bool {
   empty = Basket(order, markets)
-  Knapsack(empty, full_reach(empty)).work() <= knapsack.max_work / 50
+  Knapsack(empty, full_reach(empty)).work() <= max_quick_work
 }
 
 // Returns the basket without its worst-priced shares, up to `allowance` of them on each market.
