@@ -74,12 +74,13 @@ fn best_split(order: Order, markets: [Book]) -> Basket {
   found.basket
 }
 
-// With no work allowed, the search has only its sweeps.
+// With no work allowed, the search has only its plans. Lots of 10 are round, so the blocks are
+// combined. Lots of 7 make too many blocks, so the whole offers are.
 test "with up to eight whole offers, a large purchase misses less than a lot and what fees buy" (
   seed: u64,
 ) {
   var rng = random.new(seed)
-  markets = books_of_few_wholes(edit rng, most_wholes: 8)
+  markets = books_of_few_wholes(edit rng, most_wholes: 8, lot_size: each(10, 7))
   shares = random_shares(edit rng, markets)
   largest_lot = markets.map(market => market.lot).max() else panic("there's a market")
   fees_in_shares = markets.sum(market => market.fee.units).ceil_div(100_000)
@@ -125,7 +126,7 @@ test "with up to eight blocks, a large purchase is within 100 shares and the fee
   }
 }
 
-// With no work allowed, the search has only its sweeps.
+// With no work allowed, the search has only its plans.
 test "a large sale is off by less than the fees and one lot, or one of over eight whole bids" (
   seed: u64,
 ) {

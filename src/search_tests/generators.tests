@@ -63,10 +63,15 @@ pub fn books_of_large_lots(edit rng: random.Rng) -> List<Book> {
 }
 
 // Offers of any size, at prices from 10 to 15, of which no more than `most_wholes` are whole.
-pub fn books_of_few_wholes(edit rng: random.Rng, most_wholes: Int) -> List<Book> {
+// A third of the markets have lots of `lot_size`, and the rest trade single shares.
+pub fn books_of_few_wholes(
+  edit rng: random.Rng,
+  most_wholes: Int,
+  lot_size: Int = 10,
+) -> List<Book> {
   var markets = List<Book>(), wholes_left = most_wholes
   for _ in 0..1 + rng.below(4) {
-    lot = [1, 1, 10][rng.below(3)]
+    lot = [1, 1, lot_size][rng.below(3)]
     var offers = List<Offer>()
     for _ in 0..1 + rng.below(4) {
       is_whole = wholes_left > 0 and rng.below(3) > 0
