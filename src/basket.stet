@@ -3,7 +3,7 @@
 //
 // A sale trades with bids just as a purchase does with offers, so here "offer" means either.
 import ./market { Money, Offer, Book }
-import ./order { Budget, Order }
+import ./order { Cash, Order }
 
 // The shares that are taken from one offer, which is given by its position in the snapshot.
 pub data Fill { offer: Size, price: Money, shares: Size }
@@ -61,17 +61,17 @@ pub type Basket {
   pub readonly markets: [Book],
   pub readonly portions: List<Portion>,  // one for each market
   pub readonly shares: Size = 0,
-  pub readonly cost: Money = 0,  // with all fees, and for a sale it's minus the proceeds
+  pub readonly outlay: Money = 0,  // a purchase's cost, or minus a sale's proceeds
 }
   claim @portions.size == @markets.size
     and every at, portion in @portions { is_allowed_portion(portion, @markets[at], @order) }
   claim @shares == @portions.sum(portion => portion.shares)
-  claim @cost.units
-    == @portions.sum(portion => @order.cost_of(portion.subtotal.units) + portion.fee.units)
+  claim @outlay.units
+    == @portions.sum(portion => @order.outlay_for(portion.subtotal.units) + portion.fee.units)
       + @order.commission_on(@shares)
   claim match @order.goal {
     :quantity(quantity) | :sale(quantity, _) => @shares <= quantity
-    :budget(budget) => @cost <= budget
+    :budget(budget) => @outlay <= budget
   }
 
 pub fn Basket.new(order: Order, markets: [Book]) -> Basket {
@@ -85,12 +85,12 @@ pub spec fn Basket.is_for(self, order: Order, markets: [Book]) -> Bool {
 }
 
 pub spec fn Basket.is_empty(self) -> Bool {
-  @shares == 0 and @cost == 0 and every portion in @portions {
+  @shares == 0 and @outlay == 0 and every portion in @portions {
     portion.shares == 0 and every fill in portion.fills { fill.shares == 0 }
   }
 }
 
-pub fn Basket.proceeds(self) -> Money { -@cost }
+pub fn Basket.proceeds(self) -> Money { -@outlay }
 
 pub fn Basket.reaches_target(self) -> Bool {
   @order.target() is some(target) and @proceeds() >= target
@@ -100,18 +100,18 @@ pub fn Basket.is_better_than(self, other: Basket) -> Bool {
   claim if other.order == @order { result == not other.is_as_good_as(self) }
 
   if not @order.is_sale() {
-    return @shares > other.shares or (@shares == other.shares and @cost < other.cost)
+    return @shares > other.shares or (@shares == other.shares and @outlay < other.outlay)
   }
 
   if @reaches_target() and other.reaches_target() {
-    (@shares, @cost) < (other.shares, other.cost)
+    (@shares, @outlay) < (other.shares, other.outlay)
   } else {
-    (@cost, @shares) < (other.cost, other.shares)
+    (@outlay, @shares) < (other.outlay, other.shares)
   }
 }
 
 pub spec fn Basket.is_as_good_as(self, rival: Basket) -> Bool {
-  @order.is_as_good(@shares, @cost.units, rival.shares, rival.cost.units)
+  @order.is_as_good(@shares, @outlay.units, rival.shares, rival.outlay.units)
 }
 
 // A basket can hold any legal split, so this says that none is better.
@@ -148,8 +148,8 @@ pub fn Basket.commission_due(self) -> Money {
 
 // What's left of a budget to spend on the markets. That's nothing if the commission would use it
 // up.
-pub fn Basket.cash_left(self, budget: Budget) -> Money {
-  max(budget - @cost - @commission_due(), 0)
+pub fn Basket.cash_left(self, budget: Cash) -> Money {
+  max(budget - @outlay - @commission_due(), 0)
 }
 
 // Whether the basket would keep every rule with this many more shares of this offer.
@@ -165,7 +165,8 @@ pub spec fn Basket.can_add(self, place: Place, shares: Int) -> Bool {
     and @order.is_within_limit(offer.price)
     and match @order.goal {
       :quantity(quantity) | :sale(quantity, _) => @shares + shares <= quantity
-      :budget(budget) => @cost.units + fee + commission + offer.price.units * shares <= budget.units
+      :budget(budget) =>
+        @outlay.units + fee + commission + offer.price.units * shares <= budget.units
     }
 }
 
@@ -201,7 +202,7 @@ pub inline fn Basket.add_up_to(edit self, place: Place, wanted: Size) {
 
   value = @offer(place).price * shares
   fees = @fee_due(place.market) + @commission_due()
-  @cost += fees + if @order.is_sale() { -value } else { value }
+  @outlay += fees + if @order.is_sale() { -value } else { value }
   @shares += shares
   @portions[place.market].add(place.offer, shares, @markets[place.market].fee)
 }
@@ -214,7 +215,7 @@ pub spec fn Basket.covers_fees(self) -> Bool {
 
 // A sale has something left after its commission, unless it sells nothing.
 pub spec fn Basket.covers_commission(self) -> Bool {
-  not @order.is_sale() or @shares == 0 or @cost < 0
+  not @order.is_sale() or @shares == 0 or @outlay < 0
 }
 
 // Leaves out each market on which a sale brings in no more than the fee. That can only be told once
@@ -225,17 +226,17 @@ pub fn Basket.drop_losses(edit self) {
   if not @order.is_sale() { return }
 
   for at, market in @markets {
-    invariant @cost.units
-      == @portions.sum(portion => @order.cost_of(portion.subtotal.units) + portion.fee.units)
+    invariant @outlay.units
+      == @portions.sum(portion => @order.outlay_for(portion.subtotal.units) + portion.fee.units)
         + @order.commission_on(old @shares)
 
     if @portions[at].shares > 0 and @portions[at].proceeds() <= 0 {
       @shares -= @portions[at].shares
-      @cost += @portions[at].proceeds()
+      @outlay += @portions[at].proceeds()
       @portions[at] = Portion(market)
     }
   }
 
   // With no market left, there's no commission to pay.
-  if @shares == 0 { @cost = 0 }
+  if @shares == 0 { @outlay = 0 }
 }

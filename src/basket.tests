@@ -7,7 +7,7 @@ fn buy_all(order: Order, market: Book) -> (Int, Money) {
   var basket = Basket(order, markets)
   for offer in 0..market.offers.size { basket.add_up_to(Place { market: 0, offer }, max_shares) }
 
-  (basket.shares, basket.cost)
+  (basket.shares, basket.outlay)
 }
 
 test "a purchase stops at the quantity, or when the offer runs out" {

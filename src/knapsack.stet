@@ -39,7 +39,7 @@ spec fn is_rival(rival: Basket, empty: Basket) -> Bool {
 // A basket's cost as the table counts it.
 spec fn charged(basket: Basket) -> Int {
   surcharge = if basket.order.is_sale() { sale_surcharge * basket.shares } else { 0 }
-  basket.cost.units - basket.order.commission_on(basket.shares) + surcharge
+  basket.outlay.units - basket.order.commission_on(basket.shares) + surcharge
 }
 
 // Returns a number of shares that no addition to the basket exceeds. For a budget, that's what it
@@ -182,8 +182,8 @@ pub spec fn Knapsack.can_match(self, rival: Basket) -> Bool {
     and least(@groups, [], rival.shares) <= charged(rival) < out_of_reach
 }
 
-// What a cell's shares add to the basket's own cost, which has the commission and no surcharge.
-fn Knapsack.cost_at(self, costs: [Int], cell: Size, basket: Basket) -> Int {
+// What a cell's shares add to the basket's outlay, which has the commission and no surcharge.
+fn Knapsack.outlay_at(self, costs: [Int], cell: Size, basket: Basket) -> Int {
   commission = if cell > 0 { basket.commission_due().units } else { 0 }
   costs[cell] + commission - basket.order.surcharge() * cell * @stride
 }
@@ -211,7 +211,7 @@ fn Knapsack.cell_to_sell(self, costs: [Int], basket: Basket) -> Size {
 
   target = basket.order.target()
   proceeds =
-    List.filled_by(costs.size, cell => basket.proceeds().units - @cost_at(costs, cell, basket))
+    List.filled_by(costs.size, cell => basket.proceeds().units - @outlay_at(costs, cell, basket))
   enough = proceeds.find_where(cash => target is some(wanted) and cash >= wanted.units)
   cell = enough else proceeds.find_max_by(cash => cash) else panic("there's a cell for no shares")
   proof sale_cell_wins(self, costs, basket, proceeds, cell)
@@ -242,7 +242,7 @@ pub fn Knapsack.fill(self, take basket: Basket) -> Basket {
     @cell_to_buy(costs, basket)
   }
 
-  planned = (basket.shares + cell * @stride, basket.cost.units + @cost_at(costs, cell, basket))
+  planned = (basket.shares + cell * @stride, basket.outlay.units + @outlay_at(costs, cell, basket))
 
   for at, group in reverse @groups {
     if not choices[at].uses_market[cell] { continue }
@@ -256,7 +256,7 @@ pub fn Knapsack.fill(self, take basket: Basket) -> Basket {
   }
 
   // The way back through the table isn't proved, so it's checked.
-  if (basket.shares, basket.cost.units) != planned {
+  if (basket.shares, basket.outlay.units) != planned {
     panic("the pieces don't add up to their cell")
   }
 

@@ -1,6 +1,6 @@
 // What a market has on offer, and the units that it's measured in.
 //
-// The ranges keep the cost of the largest order inside an Int, and its reply inside one datagram.
+// The ranges keep the value of the largest order inside an Int, and its reply inside one datagram.
 import json { Json }
 import time { Timestamp }
 

@@ -1,14 +1,18 @@
 // What an investor asks to buy or sell.
+//
+// A buyer pays a cost, and a seller gets proceeds. Code that serves both counts the outlay, which
+// is the cost, or minus the proceeds.
 import ./market { Fee, Money, Price, Shares, max_price }
 
 // The search works with costs above zero, so it adds this to the cost of each share that's sold.
 // Among splits of the same number of shares, that doesn't change which is the best.
 pub const sale_surcharge = Money(max_price).units + 1
 
-pub type Budget = Money where 0 < it <= 1_000_000_000_000
+// A purchase's budget, or a sale's target.
+pub type Cash = Money where 0 < it <= 1_000_000_000_000
 
 // A purchase has a quantity or a budget. A sale has a quantity, and may have cash to raise.
-pub type Goal = quantity(Shares) | budget(Budget) | sale(quantity: Shares, target: Budget?)
+pub type Goal = quantity(Shares) | budget(Cash) | sale(quantity: Shares, target: Cash?)
 
 pub data Order {
   goal: Goal,
@@ -18,7 +22,7 @@ pub data Order {
 
 pub fn Order.is_sale(self) -> Bool { @goal is :sale(_, _) }
 
-pub fn Order.target(self) -> Budget? {
+pub fn Order.target(self) -> Cash? {
   if @goal is :sale(_, target) { target } else { none }
 }
 
@@ -51,25 +55,24 @@ pub fn Order.charge(self, price: Price) -> Int {
   if @is_sale() { sale_surcharge - price.units } else { price.units }
 }
 
-// What shares of this value cost the investor, in Money's smallest unit. A seller is paid for them.
-pub spec fn Order.cost_of(self, value: Int) -> Int {
+// The outlay for shares of this value, before fees, in Money's smallest unit.
+pub spec fn Order.outlay_for(self, value: Int) -> Int {
   if @goal is :sale(_, _) { -value } else { value }
 }
 
-// Whether a split of this many shares at this cost, with fees, is at least as good as its rival.
-// Costs are as in `cost_of`, so a sale's is minus its proceeds.
+// Whether a split of this many shares for this outlay, with fees, is at least as good as its rival.
 pub spec fn Order.is_as_good(
   self,
   shares: Int,
-  cost: Int,
+  outlay: Int,
   rival_shares: Int,
-  rival_cost: Int,
+  rival_outlay: Int,
 ) -> Bool {
   :sale(_, target) =
-    @goal else return shares > rival_shares or (shares == rival_shares and cost <= rival_cost)
+    @goal else return shares > rival_shares or (shares == rival_shares and outlay <= rival_outlay)
 
-  proceeds = -cost
-  rival_proceeds = -rival_cost
+  proceeds = -outlay
+  rival_proceeds = -rival_outlay
   if target is some(cash) and max(proceeds, rival_proceeds) >= cash.units {
     proceeds >= cash.units
       and (rival_proceeds < cash.units

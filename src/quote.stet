@@ -43,9 +43,9 @@ spec fn Trade.fill(self) -> Fill {
   Fill { offer: @offer else @bid else 0, price: @price, shares: @shares }
 }
 
-// These are as in `Order.cost_of`, so a sale's is minus its proceeds.
-spec fn Leg.net_cost(self) -> Int { (@cost else 0).units - (@proceeds else 0).units }
-pub spec fn Quote.net_cost(self) -> Int { (@cost else 0).units - (@proceeds else 0).units }
+// A purchase's cost, or minus a sale's proceeds.
+spec fn Leg.outlay(self) -> Int { (@cost else 0).units - (@proceeds else 0).units }
+pub spec fn Quote.outlay(self) -> Int { (@cost else 0).units - (@proceeds else 0).units }
 
 // The leg trades something, with no offer or bid twice, makes only allowed trades, and adds up. A
 // sale's leg brings in more than its fee.
@@ -71,14 +71,14 @@ pub spec fn is_true_leg(leg: Leg, market: Book, order: Order) -> Bool {
 // The order's commission is charged if anything is traded, and it's shown only if there is one.
 pub spec fn has_true_commission(quote: Quote, order: Order) -> Bool {
   commission = order.commission else return quote.commission is none
-  quote.commission is some(charged) and charged == if quote.shares > 0 { commission } else { 0 }
+  quote.commission is some(shown) and shown == if quote.shares > 0 { commission } else { 0 }
 }
 
 // The totals are those of the legs, with the commission once, and no market has two legs.
 pub spec fn adds_up(quote: Quote) -> Bool {
   commission = (quote.commission else 0).units
   quote.shares == quote.split.sum(leg => leg.shares)
-    and quote.net_cost() == quote.split.sum(leg => leg.net_cost()) + commission
+    and quote.outlay() == quote.split.sum(leg => leg.outlay()) + commission
     and quote.fees.units == quote.split.sum(leg => leg.fee.units) + commission
     and every i in 0..quote.split.size {
       every j in 0..i { quote.split[j].market != quote.split[i].market }
@@ -115,7 +115,7 @@ pub spec fn has_true_average(quote: Quote) -> Bool {
   if quote.proceeds is some(proceeds) {
     average.units * quote.shares <= proceeds.units < (average.units + 1) * quote.shares
   } else {
-    (average.units - 1) * quote.shares < quote.net_cost() <= average.units * quote.shares
+    (average.units - 1) * quote.shares < quote.outlay() <= average.units * quote.shares
   }
 }
 
@@ -135,7 +135,7 @@ pub spec fn is_true_quote(quote: Quote, order: Order, markets: [Book]) -> Bool {
 pub spec fn is_best_quote(quote: Quote, order: Order, markets: [Book]) -> Bool {
   every rival: Basket {
     if rival.is_for(order, markets) {
-      order.is_as_good(quote.shares, quote.net_cost(), rival.shares, rival.cost.units)
+      order.is_as_good(quote.shares, quote.outlay(), rival.shares, rival.outlay.units)
     }
   }
 }
@@ -161,9 +161,9 @@ pub proof fn sale_does_no_harm(quote: Quote, order: Order, markets: [Book]) {
 pub proof fn commission_does_no_harm(quote: Quote, order: Order, markets: [Book]) {
   require is_true_quote(quote, order, markets)
   claim if quote.split.is_empty() {
-    quote.net_cost() == 0 and quote.fees == 0
+    quote.outlay() == 0 and quote.fees == 0
   } else {
-    quote.net_cost() - quote.split.sum(leg => leg.net_cost()) == (order.commission else 0).units
+    quote.outlay() - quote.split.sum(leg => leg.outlay()) == (order.commission else 0).units
   }
 }
 
@@ -204,8 +204,8 @@ fn Leg.new(portion: Portion, market: Book, order: Order) -> Leg {
 fn legs_of(basket: Basket) -> List<Leg> {
   proved require are_different(basket.markets) and basket.covers_fees()
   claim result.sum(leg => leg.shares) == basket.shares
-  claim result.sum(leg => leg.net_cost()) + basket.order.commission_on(basket.shares)
-    == basket.cost.units
+  claim result.sum(leg => leg.outlay()) + basket.order.commission_on(basket.shares)
+    == basket.outlay.units
   claim every leg in result {
     any market in basket.markets { is_true_leg(leg, market, basket.order) }
   }
@@ -218,8 +218,8 @@ fn legs_of(basket: Basket) -> List<Leg> {
   var legs = List<Leg>()
   for at, portion in portions {
     invariant legs.sum(leg => leg.shares) == portions[..at].sum(done => done.shares)
-    invariant legs.sum(leg => leg.net_cost())
-      == portions[..at].sum(done => order.cost_of(done.subtotal.units) + done.fee.units)
+    invariant legs.sum(leg => leg.outlay())
+      == portions[..at].sum(done => order.outlay_for(done.subtotal.units) + done.fee.units)
     invariant every leg in legs {
       any done in 0..at { is_true_leg(leg, markets[done], order) }
     }
@@ -239,29 +239,29 @@ pub fn Quote.new(basket: Basket) -> Quote {
     and basket.covers_fees()
     and basket.covers_commission()
   claim is_true_quote(result, basket.order, basket.markets)
-  claim result.shares == basket.shares and result.net_cost() == basket.cost.units
+  claim result.shares == basket.shares and result.outlay() == basket.outlay.units
 
   split = legs_of(basket)
-  Basket { shares, cost, order, .. } = basket
+  Basket { shares, outlay, order, .. } = basket
   proceeds = basket.proceeds()
   is_sale = order.is_sale()
   commission: Money? = order.commission.map(amount => if shares > 0 { amount } else { 0 })
   Quote {
     shares,
-    cost: if is_sale { none } else { cost },
+    cost: if is_sale { none } else { outlay },
     proceeds: if is_sale { proceeds } else { none },
     fees: split.sum(leg => leg.fee) + (commission else 0),
     commission,
     average_price: if shares == 0 {
       none
     } else {
-      Money.units(if is_sale { proceeds.units / shares } else { cost.units.ceil_div(shares) })
+      Money.units(if is_sale { proceeds.units / shares } else { outlay.units.ceil_div(shares) })
     },
     unfilled_shares: match order.goal {
       :quantity(quantity) | :sale(quantity, none) => quantity - shares
       :budget(_) | :sale(_, some(_)) => none
     },
-    unspent_budget: if order.goal is :budget(budget) { budget - cost } else { none },
+    unspent_budget: if order.goal is :budget(budget) { budget - outlay } else { none },
     shortfall: if order.target() is some(target) { max(target - proceeds, 0) } else { none },
     split,
   }

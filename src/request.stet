@@ -1,7 +1,7 @@
 // What an app sends, and the order that it asks for.
 import json { Json }
 import ./market { Fee, Name, Price, Shares, Side }
-import ./order { Budget, Goal, Order }
+import ./order { Cash, Goal, Order }
 
 pub type RequestId = Text where 1 <= it.size <= 64
 pub type Kind is Json = preview
@@ -12,10 +12,10 @@ pub data Request is Json {
   symbol: Name,
   side: Side = :buy,
   quantity: Shares?,
-  budget: Budget?,
+  budget: Cash?,
 
   // These are none if they're left out, and some(none) if they're null.
-  target: Budget??,
+  target: Cash??,
   limit: Price??,
   commission: Fee??,
 }

@@ -2,7 +2,7 @@
 import time { Timestamp }
 import ./basket { Basket }
 import ./market { Fee, Money, Name, Offer, Offers, Price, Shares, Book }
-import ./order { Budget, Order }
+import ./order { Cash, Order }
 
 pub fn offer(shares: Shares, price: Price) -> Offer { Offer { price, shares } }
 
@@ -16,9 +16,9 @@ pub fn quantity(shares: Shares, limit: Price? = none) -> Order {
   Order { goal: :quantity(shares), limit }
 }
 
-pub fn budget(cash: Budget, limit: Price? = none) -> Order { Order { goal: :budget(cash), limit } }
+pub fn budget(cash: Cash, limit: Price? = none) -> Order { Order { goal: :budget(cash), limit } }
 
-pub fn sale(shares: Shares, target: Budget? = none, limit: Price? = none) -> Order {
+pub fn sale(shares: Shares, target: Cash? = none, limit: Price? = none) -> Order {
   Order { goal: :sale(shares, target), limit }
 }
 
@@ -26,5 +26,5 @@ pub fn with_commission(order: Order, commission: Fee?) -> Order { Order { ..orde
 
 // Returns the shares that are traded, and their cost or proceeds.
 pub fn totals_of(basket: Basket) -> (Int, Money) {
-  (basket.shares, if basket.order.is_sale() { basket.proceeds() } else { basket.cost })
+  (basket.shares, if basket.order.is_sale() { basket.proceeds() } else { basket.outlay })
 }

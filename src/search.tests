@@ -162,7 +162,7 @@ test "a large purchase doesn't take a dear whole offer just to fill its last sha
     offering([offer(30_000, 10), offer(140_000, 20)], lot: 100),
   ]
   basket = search(quantity(460_050), markets).basket
-  expect (basket.shares, basket.cost) == (460_050, 7_001_501)
+  expect (basket.shares, basket.outlay) == (460_050, 7_001_501)
   expect basket.portions.map(portion => portion.fills.map(fill => fill.shares))
     == [[139_950, 0], [50_000, 200_000], [30_000, 40_100]]
   expect totals(quantity(460_100), markets) == :good(460_100, 7_002_001)

@@ -85,10 +85,10 @@ spec fn Knapsack.is_table(self, costs: [Int]) -> Bool {
 spec fn Knapsack.is_best_cell(self, costs: [Int], cell: Int, empty: Basket) -> Bool {
   shares = cell * @stride
   surcharge = if empty.order.is_sale() { sale_surcharge * shares } else { 0 }
-  cost = (costs.get(cell) else 0) - surcharge + empty.order.commission_on(shares)
+  outlay = (costs.get(cell) else 0) - surcharge + empty.order.commission_on(shares)
   every rival: Basket {
     if is_rival(rival, empty) and @can_match(rival) {
-      empty.order.is_as_good(shares, cost, rival.shares, rival.cost.units)
+      empty.order.is_as_good(shares, outlay, rival.shares, rival.outlay.units)
     }
   }
 }
@@ -101,7 +101,7 @@ proof fn sale_cell_wins(table: Knapsack, costs: [Int], empty: Basket, proceeds: 
     proceeds.size == costs.size
   require every other, cash in proceeds {
     commission = if other > 0 { empty.commission_due().units } else { 0 }
-    cash == sale_surcharge * (other * table.stride) - costs[other] - commission - empty.cost.units
+    cash == sale_surcharge * (other * table.stride) - costs[other] - commission - empty.outlay.units
       and empty.order.is_as_good(cell, -proceeds[cell], other, -cash)
   }
 
@@ -109,12 +109,12 @@ proof fn sale_cell_wins(table: Knapsack, costs: [Int], empty: Basket, proceeds: 
 
   prove every rival: Basket {
     if is_rival(rival, empty) and table.can_match(rival) {
-      empty.order.is_as_good(cell * table.stride, -proceeds[cell], rival.shares, rival.cost.units)
+      empty.order.is_as_good(cell * table.stride, -proceeds[cell], rival.shares, rival.outlay.units)
     }
   } by {
     has_a_cell(table.groups, [], table.stride, rival.shares)
     own_cell = rival.shares / table.stride
-    prove proceeds[own_cell] >= -rival.cost.units
+    prove proceeds[own_cell] >= -rival.outlay.units
   }
 }
 

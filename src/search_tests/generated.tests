@@ -106,7 +106,7 @@ fn expect_near_best(order: Order, markets: [Book]) {
     } else {
       expect missed < 100
       least = best_split(Order { ..order, goal: :quantity(max(rough.shares, 1)) }, markets)
-      expect rough.cost <= least.cost + fees + prices[prices.size - 1] * 100
+      expect rough.outlay <= least.outlay + fees + prices[prices.size - 1] * 100
     }
   }
 }
