@@ -2,16 +2,17 @@
 // list, and the exact search's proof rests on what's claimed of it.
 import ./basket { Basket, Place }
 import ./market { max_shares }
+import ./score { share_score }
 
-pub spec fn charge_at(basket: Basket, place: Place) -> Int {
+pub spec fn share_score_at(basket: Basket, place: Place) -> Int {
   market = basket.markets.get(place.market) else return 0
   offer = market.offers.get(place.offer) else return 0
-  basket.order.charge(offer.price)
+  share_score(basket.order, offer.price)
 }
 
 // Each offer that could be traded with next is listed once, and the best prices come first.
 pub spec fn are_open_offers(places: [Place], basket: Basket) -> Bool {
-  (every place in places { charge_at(basket, place) > 0 })
+  (every place in places { share_score_at(basket, place) > 0 })
     and (every place: Place {
       every shares: Int {
         if basket.can_add(place, shares) { places.has(place) }
@@ -19,7 +20,8 @@ pub spec fn are_open_offers(places: [Place], basket: Basket) -> Bool {
     })
     and every i in 0..places.size {
       every j in 0..i {
-        places[j] != places[i] and charge_at(basket, places[j]) <= charge_at(basket, places[i])
+        places[j] != places[i]
+          and share_score_at(basket, places[j]) <= share_score_at(basket, places[i])
       }
     }
 }
@@ -27,7 +29,7 @@ pub spec fn are_open_offers(places: [Place], basket: Basket) -> Bool {
 // The open offers before this one are listed once each.
 spec fn are_listed(places: [Place], basket: Basket, market: Int, offer: Int) -> Bool {
   (every place in places {
-    charge_at(basket, place) > 0
+    share_score_at(basket, place) > 0
       and (place.market < market or (place.market == market and place.offer < offer))
   })
     and (every place: Place {
@@ -57,6 +59,6 @@ pub fn open_offers(basket: Basket) -> List<Place> {
     }
   }
 
-  places.sort_by_int(place => basket.order.charge(basket.offer(place).price))
+  places.sort_by_int(place => share_score(basket.order, basket.offer(place).price))
   places
 }

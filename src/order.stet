@@ -2,11 +2,7 @@
 //
 // A buyer pays a cost, and a seller gets proceeds. Code that serves both counts the outlay, which
 // is the cost, or minus the proceeds.
-import ./market { Fee, Money, Price, Shares, max_price }
-
-// The search works with costs above zero, so it adds this to the cost of each share that's sold.
-// Among splits of the same number of shares, that doesn't change which is the best.
-pub const sale_surcharge = Money(max_price).units + 1
+import ./market { Fee, Money, Price, Shares }
 
 // A purchase's budget, or a sale's target.
 pub type Cash = Money where 0 < it <= 1_000_000_000_000
@@ -44,15 +40,6 @@ pub spec fn Order.is_within_limit(self, price: Money) -> Bool {
 // use this, so that a slip in `Basket.commission_due` breaks one.
 pub spec fn Order.commission_on(self, shares: Int) -> Int {
   if shares > 0 and @commission is some(commission) { commission.units } else { 0 }
-}
-
-pub fn Order.surcharge(self) -> Int {
-  if @is_sale() { sale_surcharge } else { 0 }
-}
-
-// What the search charges for a share at this price. It's least for the best offer or bid.
-pub fn Order.charge(self, price: Price) -> Int {
-  if @is_sale() { sale_surcharge - price.units } else { price.units }
 }
 
 // The outlay for shares of this value, before fees, in Money's smallest unit.

@@ -1,6 +1,5 @@
 // A rival is any legal split of the same order. These lemmas add one up offer by offer, in the
-// sequence in which the search goes through them. They speak of buying, and their prices and costs
-// include the order's surcharge, which makes the highest bid the cheapest.
+// sequence in which the search goes through them. They count scores, so they hold for both sides.
 part of knapsack
 
 spec fn fill_at(rival: Basket, place: Place) -> Fill? {
@@ -15,27 +14,30 @@ spec fn held(rival: Basket, place: Place) -> Int {
   fill.shares
 }
 
-// What the table counts for shares of this value, before fees.
-spec fn charge_for(order: Order, shares: Int, value: Int) -> Int {
+// The score of shares of this value, before fees.
+spec fn score_for(order: Order, shares: Int, value: Int) -> Int {
   if order.is_sale() { sale_surcharge * shares - value } else { value }
 }
 
-spec fn paid_on(portion: Portion, order: Order) -> Int {
-  charge_for(order, portion.shares, portion.subtotal.units)
+spec fn portion_score(portion: Portion, order: Order) -> Int {
+  score_for(order, portion.shares, portion.subtotal.units)
 }
 
-spec fn paid(rival: Basket, place: Place) -> Int {
+spec fn fill_score(rival: Basket, place: Place) -> Int {
   fill = fill_at(rival, place) else return 0
-  charge_for(rival.order, fill.shares, fill.price.units * fill.shares)
+  score_for(rival.order, fill.shares, fill.price.units * fill.shares)
 }
 
 spec fn held_in(rival: Basket, places: [Place]) -> Int { places.sum(place => held(rival, place)) }
-spec fn paid_in(rival: Basket, places: [Place]) -> Int { places.sum(place => paid(rival, place)) }
+
+spec fn score_in(rival: Basket, places: [Place]) -> Int {
+  places.sum(place => fill_score(rival, place))
+}
 
 // Whatever a rival takes from an offer, an empty basket could take too.
 proof fn rival_fits(rival: Basket, empty: Basket, place: Place) {
   require is_rival(rival, empty)
-  claim paid(rival, place) == charge_at(empty, place) * held(rival, place)
+  claim fill_score(rival, place) == share_score_at(empty, place) * held(rival, place)
   claim held(rival, place) == 0 or empty.can_add(place, held(rival, place))
 
   if rival.portions.get(place.market) is some(portion)
@@ -75,7 +77,8 @@ spec fn on_market(places: [Place], market: Int) -> [Place] {
 proof fn market_adds_up(rival: Basket, empty: Basket, places: [Place], market: Int) {
   require is_rival(rival, empty), are_open_offers(places, empty), 0 <= market < rival.portions.size
   claim held_in(rival, on_market(places, market)) == rival.portions[market].shares
-  claim paid_in(rival, on_market(places, market)) == paid_on(rival.portions[market], rival.order)
+  claim score_in(rival, on_market(places, market))
+    == portion_score(rival.portions[market], rival.order)
 
   here = on_market(places, market)
   fills = rival.portions[market].fills
@@ -89,9 +92,9 @@ proof fn market_adds_up(rival: Basket, empty: Basket, places: [Place], market: I
   shares = fills.map(fill => fill.shares)
   sum_by_offer(here, shares)
   sum_same(here, place => held(rival, place), place => shares.get(place.offer) else 0)
-  costs = fills.map(fill => charge_for(rival.order, fill.shares, fill.price.units * fill.shares))
-  sum_by_offer(here, costs)
-  sum_same(here, place => paid(rival, place), place => costs.get(place.offer) else 0)
+  scores = fills.map(fill => score_for(rival.order, fill.shares, fill.price.units * fill.shares))
+  sum_by_offer(here, scores)
+  sum_same(here, place => fill_score(rival, place), place => scores.get(place.offer) else 0)
 }
 
 proof fn one_more_market(places: [Place], market: Int, amount: fn(Place) -> Int) {
@@ -106,28 +109,28 @@ proof fn markets_add_up(rival: Basket, empty: Basket, places: [Place], count: In
 
   spec done = places.filter(place => place.market < count)
   claim held_in(rival, done) == rival.portions[..count].sum(portion => portion.shares)
-  claim paid_in(rival, done)
-    == rival.portions[..count].sum(portion => paid_on(portion, rival.order))
+  claim score_in(rival, done)
+    == rival.portions[..count].sum(portion => portion_score(portion, rival.order))
 
   if count > 0 {
     markets_add_up(rival, empty, places, count - 1)
     market_adds_up(rival, empty, places, count - 1)
     one_more_market(places, count - 1, place => held(rival, place))
-    one_more_market(places, count - 1, place => paid(rival, place))
+    one_more_market(places, count - 1, place => fill_score(rival, place))
   }
 }
 
-proof fn charges_add_up(rival: Basket) {
-  claim charged(rival)
-    == rival.portions.sum(portion => paid_on(portion, rival.order) + portion.fee.units)
+proof fn scores_add_up(rival: Basket) {
+  claim basket_score(rival)
+    == rival.portions.sum(portion => portion_score(portion, rival.order) + portion.fee.units)
 }
 
 proof fn rival_adds_up(rival: Basket, empty: Basket, places: [Place]) {
   require is_rival(rival, empty), are_open_offers(places, empty)
-  claim held_in(rival, places) == rival.shares and paid_in(rival, places) <= charged(rival)
+  claim held_in(rival, places) == rival.shares and score_in(rival, places) <= basket_score(rival)
 
   markets_add_up(rival, empty, places, rival.portions.size)
-  charges_add_up(rival)
+  scores_add_up(rival)
 }
 
 proof fn rivals_add_up(empty: Basket, places: [Place]) {
@@ -148,19 +151,20 @@ proof fn rivals_add_up(empty: Basket, places: [Place]) {
   }
 }
 
-spec fn last_price(basket: Basket, places: [Place]) -> Int {
+spec fn last_share_score(basket: Basket, places: [Place]) -> Int {
   last = places.last() else return 0
-  charge_at(basket, last)
+  share_score_at(basket, last)
 }
 
-// On the offers so far, no rival has more than `total` shares, nor any that were cheaper than ours:
-// it would have spent at least `spent`, if it made up the difference at the latest price.
+// This is for a budget, where a share's score is its price. On the offers so far, no rival has more
+// than `total` shares, nor any that were cheaper than ours: it would have spent at least `spent`,
+// if it made up the difference at the latest price.
 spec fn outbuys_all(empty: Basket, done: [Place], total: Int, spent: Int) -> Bool {
-  price = last_price(empty, done)
+  per_share = last_share_score(empty, done)
   every rival: Basket {
     if is_rival(rival, empty) {
       lead = total - held_in(rival, done)
-      lead >= 0 and spent <= paid_in(rival, done) + lead * price
+      lead >= 0 and spent <= score_in(rival, done) + lead * per_share
     }
   }
 }
@@ -177,24 +181,26 @@ proof fn keeps_outbuying(
   require are_open_offers(places, empty), 0 <= at < places.size, shares >= 0
   require outbuys_all(empty, places[..at], total, spent)
 
-  spec price = charge_at(empty, places[at])
+  spec per_share = share_score_at(empty, places[at])
 
   require empty.order.goal is :budget(budget)
-    and (empty.cash_left(budget).units - spent - shares * price < price or every most: Int {
+    and (empty.cash_left(budget).units - spent - shares * per_share < per_share or every most: Int {
       if empty.can_add(places[at], most) { most <= shares }
     })
 
-  claim outbuys_all(empty, places[..at + 1], total + shares, spent + shares * price)
+  claim outbuys_all(empty, places[..at + 1], total + shares, spent + shares * per_share)
 
   prove every rival: Basket {
     if is_rival(rival, empty) {
       lead = total + shares - held_in(rival, places[..at + 1])
-      lead >= 0 and spent + shares * price <= paid_in(rival, places[..at + 1]) + lead * price
+      lead >= 0
+        and spent + shares * per_share <= score_in(rival, places[..at + 1]) + lead * per_share
     }
   } by {
     rival_fits(rival, empty, places[at])
     rival_adds_up(rival, empty, places)
-    prove every place in places { paid(rival, place) >= 0 }
-    prove spent <= paid_in(rival, places[..at]) + (total - held_in(rival, places[..at])) * price
+    prove every place in places { fill_score(rival, place) >= 0 }
+    prove spent
+      <= score_in(rival, places[..at]) + (total - held_in(rival, places[..at])) * per_share
   }
 }

@@ -1,14 +1,14 @@
-// Why no choice of pieces costs less than the table says.
+// Why no choice of pieces has a lower score than the table says.
 part of knapsack
 
-// The least that exactly this many shares cost, from any of these pieces and any of those in the
-// earlier groups. A group's fee is paid if its pieces are used. The loose pieces' fee isn't yet.
+// The lowest score of exactly this many shares, from any of these pieces and any of those in the
+// earlier groups. A group's fee counts if its pieces are used. The loose pieces' fee doesn't yet.
 spec fn least(groups: [Group], pieces: [Piece], shares: Int) -> Int {
   decreases (groups.size, pieces.size)
 
   if pieces.last() is some(piece) {
     others = pieces[..pieces.size - 1]
-    with_piece = least(groups, others, shares - piece.shares) + piece.cost
+    with_piece = least(groups, others, shares - piece.shares) + piece.score
     return min(least(groups, others, shares), with_piece)
   }
 
@@ -17,19 +17,19 @@ spec fn least(groups: [Group], pieces: [Piece], shares: Int) -> Int {
   min(least(earlier, [], shares), least(earlier, group.pieces, shares) + group.fee)
 }
 
-// No cost is negative, and every piece is a multiple of the stride.
+// No score is negative, and every piece is a multiple of the stride.
 spec fn fit_stride(groups: [Group], pieces: [Piece], stride: Int) -> Bool {
   (every piece in pieces {
-    piece.cost >= 0 and stride > 0 and piece.shares % stride == 0
+    piece.score >= 0 and stride > 0 and piece.shares % stride == 0
   })
     and every group in groups {
       group.fee >= 0 and every piece in group.pieces {
-        piece.cost >= 0 and stride > 0 and piece.shares % stride == 0
+        piece.score >= 0 and stride > 0 and piece.shares % stride == 0
       }
     }
 }
 
-// A number of shares that has no cell can't be bought.
+// A number of shares that has no cell can't be made up.
 proof fn has_a_cell(groups: [Group], pieces: [Piece], stride: Int, shares: Int) {
   require stride > 0, fit_stride(groups, pieces, stride)
   decreases (groups.size, pieces.size)
@@ -44,22 +44,22 @@ proof fn has_a_cell(groups: [Group], pieces: [Piece], stride: Int, shares: Int) 
   }
 }
 
-// No cell's cost is above the least that its shares can be had for.
-spec fn are_lowest(costs: [Int], groups: [Group], pieces: [Piece], stride: Int) -> Bool {
-  every cell, cost in costs {
-    cost <= out_of_reach and cost <= least(groups, pieces, cell * stride)
+// No cell's score is above the lowest that its shares can have.
+spec fn are_lowest(scores: [Int], groups: [Group], pieces: [Piece], stride: Int) -> Bool {
+  every cell, score in scores {
+    score <= out_of_reach and score <= least(groups, pieces, cell * stride)
   }
 }
 
-spec fn is_relaxed(costs: [Int], was: [Int], from: [Int], cells: Int, extra: Int) -> Bool {
-  costs.size == was.size and every cell, cost in costs {
-    cost <= was[cell]
-      and (cell < cells or (from.get(cell - cells) is some(start) and cost <= start + extra))
+spec fn is_relaxed(scores: [Int], was: [Int], from: [Int], cells: Int, extra: Int) -> Bool {
+  scores.size == was.size and every cell, score in scores {
+    score <= was[cell]
+      and (cell < cells or (from.get(cell - cells) is some(start) and score <= start + extra))
   }
 }
 
 proof fn piece_is_added(
-  costs: [Int],
+  scores: [Int],
   was: [Int],
   groups: [Group],
   pieces: [Piece],
@@ -68,24 +68,24 @@ proof fn piece_is_added(
 ) {
   require stride > 0, fit_stride(groups, pieces, stride), 0 <= at < pieces.size
   require are_lowest(was, groups, pieces[..at], stride)
-  require is_relaxed(costs, was, was, pieces[at].shares / stride, pieces[at].cost)
-  claim are_lowest(costs, groups, pieces[..at + 1], stride)
+  require is_relaxed(scores, was, was, pieces[at].shares / stride, pieces[at].score)
+  claim are_lowest(scores, groups, pieces[..at + 1], stride)
 
   piece = pieces[at]
-  prove every cell, cost in costs { cost <= least(groups, pieces[..at + 1], cell * stride) } by {
+  prove every cell, score in scores { score <= least(groups, pieces[..at + 1], cell * stride) } by {
     has_a_cell(groups, pieces[..at], stride, cell * stride - piece.shares)
   }
 }
 
-spec fn Knapsack.is_table(self, costs: [Int]) -> Bool {
-  costs.size == @cells and are_lowest(costs, @groups, [], @stride)
+spec fn Knapsack.is_table(self, scores: [Int]) -> Bool {
+  scores.size == @cells and are_lowest(scores, @groups, [], @stride)
 }
 
 // This cell is as good as any rival that the pieces can match.
-spec fn Knapsack.is_best_cell(self, costs: [Int], cell: Int, empty: Basket) -> Bool {
+spec fn Knapsack.is_best_cell(self, scores: [Int], cell: Int, empty: Basket) -> Bool {
   shares = cell * @stride
   surcharge = if empty.order.is_sale() { sale_surcharge * shares } else { 0 }
-  outlay = (costs.get(cell) else 0) - surcharge + empty.order.commission_on(shares)
+  outlay = (scores.get(cell) else 0) - surcharge + empty.order.commission_on(shares)
   every rival: Basket {
     if is_rival(rival, empty) and @can_match(rival) {
       empty.order.is_as_good(shares, outlay, rival.shares, rival.outlay.units)
@@ -94,18 +94,19 @@ spec fn Knapsack.is_best_cell(self, costs: [Int], cell: Int, empty: Basket) -> B
 }
 
 // A rival's own cell brings in at least as much as the rival does, so the best cell beats it too.
-proof fn sale_cell_wins(table: Knapsack, costs: [Int], empty: Basket, proceeds: [Int], cell: Int) {
+proof fn sale_cell_wins(table: Knapsack, scores: [Int], empty: Basket, proceeds: [Int], cell: Int) {
   require empty.order.is_sale(),
-    table.is_table(costs),
-    0 <= cell < costs.size,
-    proceeds.size == costs.size
+    table.is_table(scores),
+    0 <= cell < scores.size,
+    proceeds.size == scores.size
   require every other, cash in proceeds {
     commission = if other > 0 { empty.commission_due().units } else { 0 }
-    cash == sale_surcharge * (other * table.stride) - costs[other] - commission - empty.outlay.units
+    cash
+        == sale_surcharge * (other * table.stride) - scores[other] - commission - empty.outlay.units
       and empty.order.is_as_good(cell, -proceeds[cell], other, -cash)
   }
 
-  claim table.is_best_cell(costs, cell, empty)
+  claim table.is_best_cell(scores, cell, empty)
 
   prove every rival: Basket {
     if is_rival(rival, empty) and table.can_match(rival) {
@@ -119,18 +120,18 @@ proof fn sale_cell_wins(table: Knapsack, costs: [Int], empty: Basket, proceeds: 
 }
 
 // The last cell that the cash can pay for is as good as any rival that the pieces can match.
-proof fn last_cell_wins(table: Knapsack, costs: [Int], cash: Int, cell: Int) {
-  require costs.size == table.cells, are_lowest(costs, table.groups, [], table.stride)
-  require 0 <= cell < costs.size, every later in cell + 1..costs.size { costs[later] > cash }
+proof fn last_cell_wins(table: Knapsack, scores: [Int], cash: Int, cell: Int) {
+  require scores.size == table.cells, are_lowest(scores, table.groups, [], table.stride)
+  require 0 <= cell < scores.size, every later in cell + 1..scores.size { scores[later] > cash }
   claim every rival: Basket {
-    if table.can_match(rival) and charged(rival) <= cash {
+    if table.can_match(rival) and basket_score(rival) <= cash {
       rival.shares < cell * table.stride
-        or (rival.shares == cell * table.stride and charged(rival) >= costs[cell])
+        or (rival.shares == cell * table.stride and basket_score(rival) >= scores[cell])
     }
   } by {
     has_a_cell(table.groups, [], table.stride, rival.shares)
     own_cell = rival.shares / table.stride
-    prove costs[own_cell] <= charged(rival)
+    prove scores[own_cell] <= basket_score(rival)
   }
 }
 
