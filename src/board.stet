@@ -1,7 +1,6 @@
 // The latest snapshot from each market for each stock. It's the server's only state.
 import json { Json }
 import shared_state { SharedState, Visitor }
-import time { Timestamp }
 import ./market { Book, Name, Side, Snapshot, max_markets }
 import ./packed { PackedSnapshot }
 import ./quote { are_different }
@@ -41,15 +40,16 @@ pub fn new(take markets: Markets, max_age: MaxAge) -> SharedState<Board> {
   shared_state.new(Board { markets, max_age }, Board.visit_tables)
 }
 
-fn is_fresh(as_of: Timestamp, now: Moment, max_age: Duration) -> Bool {
-  now - as_of.moment() <= max_age and as_of.moment() - now <= max_clock_skew
+// The dates that a snapshot can have at this moment, and be used.
+fn Board.fresh_span(self, now: Moment) -> Span {
+  Span { first: now - @max_age, last: now + max_clock_skew }
 }
 
 pub type Outcome = stored | superseded | stale | from_the_future | unknown_market | full
 pub Outcome is Json
 
 // The snapshot that a preview would use. The rule is written out again, so that a slip in
-// `is_fresh` breaks a claim.
+// `fresh_span` breaks a claim.
 spec fn Board.in_use(self, symbol: Str, market: Str, now: Moment) -> Snapshot? {
   held = try @snapshots.get((symbol, market))
   if now - @max_age <= held.as_of.moment() <= now + 1s { held.unpack() } else { none }
@@ -108,16 +108,17 @@ pub fn Board.store(edit self, take snapshot: Snapshot, now: Moment) -> Outcome {
   claim if result is not :stored and result is not :full { identical(self, old self) }
 
   if not @markets.has(snapshot.market) { return :unknown_market }
-  if not is_fresh(snapshot.as_of, now, @max_age) {
+
+  fresh = @fresh_span(now)
+  if not fresh.includes(snapshot.as_of.moment()) {
     return if snapshot.as_of.moment() > now { :from_the_future } else { :stale }
   }
 
   key: (Text, Text) = (snapshot.symbol, snapshot.market)
   if @snapshots.get(key) is some(held) {
     // If our clock was set back, the held one can be too far ahead to use, and has to give way.
-    if held.as_of >= snapshot.as_of and is_fresh(held.as_of, now, @max_age) { return :superseded }
+    if held.as_of >= snapshot.as_of and fresh.includes(held.as_of.moment()) { return :superseded }
   } else if @snapshots.size >= @capacity {
-    fresh = Span { first: now - @max_age, last: now + max_clock_skew }
     if not @snapshots.drop_one_outside(fresh, key) { return :full }
   }
 
@@ -153,7 +154,7 @@ pub fn Board.view(self, symbol: Name, side: Side, now: Moment) -> View {
       == @markets[..at].filter(done => @book_in_use(symbol, done, side, now) is not none)
 
     if @snapshots.get((symbol, name)) is some(held)
-        and is_fresh(held.as_of, now, @max_age)
+        and @fresh_span(now).includes(held.as_of.moment())
         and held.book(side) is some(book) {
       fresh.push(book)
     } else {

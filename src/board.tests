@@ -1,5 +1,6 @@
 import random
 import tasks
+import time { Timestamp }
 import ./market { Offers }
 import ./samples { offer }
 

@@ -26,7 +26,9 @@ fn Span.of(snapshot: PackedSnapshot) -> Span {
   Span { first: snapshot.as_of.moment(), last: snapshot.as_of.moment() }
 }
 
-fn Span.has(self, snapshot: PackedSnapshot) -> Bool { @first <= snapshot.as_of.moment() <= @last }
+pub fn Span.includes(self, time: Moment) -> Bool { @first <= time <= @last }
+
+fn Span.has(self, snapshot: PackedSnapshot) -> Bool { @includes(snapshot.as_of.moment()) }
 
 fn Span.ends_at(self, snapshot: PackedSnapshot) -> Bool {
   snapshot.as_of.moment() == @first or snapshot.as_of.moment() == @last
