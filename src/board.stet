@@ -1,9 +1,8 @@
 // The latest snapshot from each market for each stock. It's the server's only state.
 import json { Json }
 import shared_state { SharedState, Visitor }
-import ./market { Book, Name, Side, Snapshot, max_markets }
+import ./market { Book, Name, Side, Snapshot, are_different, max_markets }
 import ./packed { PackedSnapshot }
-import ./quote { are_different }
 import ./snapshots { Snapshots, Span }
 
 // How far a market's clock may be ahead of ours. With no limit, a snapshot that was dated next year

@@ -2,7 +2,7 @@ import random
 import tasks
 import time { Timestamp }
 import ./market { Offers }
-import ./samples { offer }
+import ./samples { book_of, offer }
 
 const noon = Moment.from_seconds(1_800_000_000)
 
@@ -285,7 +285,7 @@ test "a board agrees with a plain list of snapshots" (steps: List<Step>) {
     for symbol in ["ACME", "BOLT"] {
       usable = model.usable().filter(held => held.symbol == symbol)
       for side in Side.all {
-        books = usable.filter_map(held => held.book(side)).sorted_by(shown => shown.market[..])
+        books = usable.filter_map(held => book_of(held, side)).sorted_by(shown => shown.market[..])
         expect board.view(symbol, side, model.now).fresh == books
       }
     }

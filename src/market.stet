@@ -57,8 +57,15 @@ pub data Book {
   offers: Offers,
 }
 
+// No market has two books.
+pub spec fn are_different(markets: [Book]) -> Bool {
+  every i in 0..markets.size {
+    every j in 0..i { markets[j].market != markets[i].market }
+  }
+}
+
 // Returns none if the snapshot says nothing about that side. `PackedSnapshot.book` is held to this.
-pub fn Snapshot.book(self, side: Side) -> Book? {
+pub spec fn Snapshot.book(self, side: Side) -> Book? {
   claim (result is none) == (side == :sell and @bids is none)
   claim if result is some(book) {
     (book.market, book.symbol, book.as_of, book.fee, book.lot)

@@ -1,4 +1,4 @@
-import ./samples { offer, whole }
+import ./samples { book_of, offer, whole }
 
 fn snapshot(take offers: Offers, take bids: Offers?) -> Snapshot {
   as_of = Timestamp.of(Moment.epoch())
@@ -9,7 +9,9 @@ test "a snapshot of any size, with the largest and smallest offers, comes back a
   extremes = [whole(100_000_000, 2_000_000), offer(1, 0.0001), offer(100_000_000, 0.0001)]
   offers = List.filled_by(each(0..=max_offers), at => extremes[at % 3])
   sent = snapshot(offers, each(none, offers.reversed()))
-  for side in Side.all { expect PackedSnapshot(sent).book(side) == sent.book(side) }
+  for side in Side.all {
+    expect PackedSnapshot(sent).book(side) == book_of(sent, side)
+  }
 }
 
 // README.md's figures for memory rest on this.

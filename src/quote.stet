@@ -3,7 +3,7 @@
 import json { Json }
 import time { Timestamp }
 import ./basket { Basket, Fill, Portion, is_allowed, is_allowed_portion }
-import ./market { Money, Name, Book }
+import ./market { Book, Money, Name, are_different }
 import ./order { Order }
 
 // The shares that go to one offer or bid, which is given by its position in the snapshot.
@@ -164,12 +164,6 @@ pub proof fn commission_does_no_harm(quote: Quote, order: Order, markets: [Book]
     quote.outlay() == 0 and quote.fees == 0
   } else {
     quote.outlay() - quote.split.sum(leg => leg.outlay()) == (order.commission else 0).units
-  }
-}
-
-pub spec fn are_different(markets: [Book]) -> Bool {
-  every i in 0..markets.size {
-    every j in 0..i { markets[j].market != markets[i].market }
   }
 }
 

@@ -1,7 +1,7 @@
 // Short ways to write markets and orders in tests, and to read a split.
 import time { Timestamp }
 import ./basket { Basket }
-import ./market { Fee, Money, Name, Offer, Offers, Price, Shares, Book }
+import ./market { Book, Fee, Money, Name, Offer, Offers, Price, Shares, Side, Snapshot }
 import ./order { Cash, Order }
 
 pub fn offer(shares: Shares, price: Price) -> Offer { Offer { price, shares } }
@@ -10,6 +10,12 @@ pub fn whole(shares: Shares, price: Price) -> Offer { Offer { price, shares, who
 
 pub fn offering(take offers: Offers, fee: Fee = 0, lot: Shares = 1, name: Name = "EAST") -> Book {
   Book { market: name, symbol: "ACME", as_of: Timestamp.of(Moment.epoch()), fee, lot, offers }
+}
+
+// The side of a snapshot that an order should be shown, if it has that side.
+pub fn book_of(snapshot: Snapshot, side: Side) -> Book? {
+  Snapshot { market, symbol, as_of, fee, lot, offers, bids } = snapshot
+  Book { market, symbol, as_of, fee, lot, offers: if side == :buy { offers } else { try bids } }
 }
 
 pub fn quantity(shares: Shares, limit: Price? = none) -> Order {
