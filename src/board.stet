@@ -55,12 +55,22 @@ spec fn Board.in_use(self, symbol: Str, market: Str, now: Moment) -> Snapshot? {
 }
 
 spec fn Board.book_in_use(self, symbol: Str, market: Str, side: Side, now: Moment) -> Book? {
+  // An investor is never quoted a stale price, or another stock's.
+  claim if result is some(book) {
+    book.symbol == symbol and now - @max_age <= book.as_of.moment() <= now + 1s
+  }
+
   held = try @in_use(symbol, market, now)
   held.book(side)
 }
 
 // What becomes of a snapshot, if there's room for it.
 spec fn Board.outcome_of(self, snapshot: Snapshot, now: Moment) -> Outcome {
+  // A late or repeated one never replaces the one that's held, unless the clock has been set back.
+  claim if @snapshots.get((snapshot.symbol, snapshot.market)) is some(held) {
+    if held.as_of >= snapshot.as_of and held.as_of.moment() <= now + 1s { result != :stored }
+  }
+
   if not @markets.has(snapshot.market) { return :unknown_market }
   if snapshot.as_of.moment() > now + 1s { return :from_the_future }
   if snapshot.as_of.moment() < now - @max_age { return :stale }
@@ -99,11 +109,7 @@ pub fn Board.store(edit self, take snapshot: Snapshot, now: Moment) -> Outcome {
 
   claim identical(self, Board { ..was, snapshots: @snapshots })
 
-  // A snapshot that's in use is only ever replaced by a newer one.
-  claim if (old self).snapshots.get((old snapshot.symbol, old snapshot.market)) is some(held) {
-    if held.as_of >= old snapshot.as_of and held.as_of.moment() <= now + 1s { result != :stored }
-  }
-
+  // A refused snapshot doesn't even cost a stale one its place.
   claim if result is not :stored and result is not :full { identical(self, old self) }
 
   if not @markets.has(snapshot.market) { return :unknown_market }
@@ -132,14 +138,8 @@ pub type View { pub readonly fresh: List<Book>, pub readonly stale: List<Name> }
 // A market that has sent nothing for the stock counts as stale. So after a restart, one whose feed
 // is down is still named. For a sale, so does one whose snapshot says nothing about buyers.
 pub fn Board.view(self, symbol: Name, side: Side, now: Moment) -> View {
-  claim every book in result.fresh {
-    book.symbol == symbol and now - @max_age <= book.as_of.moment() <= now + 1s
-  }
-
   claim result.fresh == @markets.filter_map(name => @book_in_use(symbol, name, side, now))
   claim result.stale == @markets.filter(name => @book_in_use(symbol, name, side, now) is none)
-  claim result.fresh.map(book => book.market)
-    == @markets.filter(name => @book_in_use(symbol, name, side, now) is not none)
 
   var fresh = List<Book>(), stale = List<Name>()
   for at, name in @markets {
@@ -148,9 +148,8 @@ pub fn Board.view(self, symbol: Name, side: Side, now: Moment) -> View {
     }
 
     invariant are_different(fresh)
+    invariant fresh == @markets[..at].filter_map(done => @book_in_use(symbol, done, side, now))
     invariant stale == @markets[..at].filter(done => @book_in_use(symbol, done, side, now) is none)
-    invariant fresh.map(book => book.market)
-      == @markets[..at].filter(done => @book_in_use(symbol, done, side, now) is not none)
 
     if @snapshots.get((symbol, name)) is some(held)
         and @fresh_span(now).includes(held.as_of.moment())
