@@ -102,13 +102,20 @@ pub fn Snapshots.new() -> Snapshots {
 
 pub fn Snapshots.visit(edit self, edit visitor: Visitor) {
   @shards.visit_with_rows(edit visitor, (shard, inner) => shard.rows.visit(edit inner))
+
+  // The type's claims have to hold again, but `visit_with_rows` doesn't say that it changes
+  // nothing. So these steps show that. There are the same shards, so each can be compared with what
+  // it was.
   prove every at: Int { @shards.has(at) == (old @shards).has(at) }
+
+  // Each has the same span, which covered its rows.
   prove every at: Int {
     if @shards.get(at) is some(shard) and (old @shards).get(at) is some(was) {
       shard.span == was.span
     }
   }
 
+  // Each has the same rows too, so they're still covered, and in the right shard.
   prove every at: Int {
     every key: Key {
       if @shards.get(at) is some(shard) and (old @shards).get(at) is some(was) {
