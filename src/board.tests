@@ -89,12 +89,16 @@ test "a full board has room as soon as the clock is set back too far for a snaps
   expect board.store(snapshot("EAST", earlier, "NEW"), earlier) == :stored
 }
 
+// Stores EAST's snapshots of the stocks S0, S1 and so on at noon. Their dates are `step` apart.
+fn Board.store_stocks(edit self, count: Size, first_date: Moment = noon, step: Duration = 0s) {
+  for n in 0..count {
+    expect @store(snapshot("EAST", first_date + step * n, "S{n}"), noon) == :stored
+  }
+}
+
 test "a board has room for 250,000 snapshots" {
   var board = empty_board()
-  for n in 0..250_000 {
-    expect board.store(snapshot("EAST", noon, "S{n}"), noon) == :stored
-  }
-
+  board.store_stocks(250_000)
   expect board.store(snapshot("WEST", noon), noon) == :full
 }
 
@@ -103,10 +107,7 @@ test "a board has room for 250,000 snapshots" {
 test "a full board refuses a burst of snapshots quickly" {
   tasks.isolated(limits: tasks.Limits { cpu: :total(2s) }, () => {
     var board = Board { ..empty_board(), capacity: 50_000 }
-    for n in 0..50_000 {
-      expect board.store(snapshot("EAST", noon, "S{n}"), noon) == :stored
-    }
-
+    board.store_stocks(50_000)
     for n in 0..50_000 {
       now = noon + 20us * n
       expect board.store(snapshot("WEST", now, "S{n}"), now) == :full
@@ -135,10 +136,7 @@ test "no traffic makes the board's work grow with its size" {
 test "a shared board of any size gives each stale snapshot's room to one new stock, quickly" {
   capacity = each(1000, 250_000)
   var full = Board { ..empty_board(), capacity }
-  for n in 0..capacity {
-    expect full.store(snapshot("EAST", noon - 5s + 10us * n, "S{n}"), noon) == :stored
-  }
-
+  full.store_stocks(capacity, noon - 5s, step: 10us)
   with SharedBoard = shared_state.new(full, Board.visit_tables) {
     tasks.isolated(limits: tasks.Limits { cpu: :total(100ms) }, () => {
       for n in 0..1000 {
@@ -155,10 +153,7 @@ test "a shared board of any size gives each stale snapshot's room to one new sto
 // A board of 250,000 snapshots, whose dates are spread over the second before noon.
 fn largest_board() -> Board {
   var board = empty_board()
-  for n in 0..250_000 {
-    expect board.store(snapshot("EAST", noon - 4us * n, "S{n}"), noon) == :stored
-  }
-
+  board.store_stocks(250_000, noon, step: -4us)
   board
 }
 
@@ -182,9 +177,7 @@ test "no one snapshot holds up a full board, whatever the feed and the clock hav
   updated = each(0, 125_000, 250_000)
   jump = each(0s, 4001ms, 4.5s, 6s, 1h, -1.5s, -1h)
   var full = largest_board()
-  for n in 0..updated {
-    expect full.store(snapshot("EAST", noon + 1s, "S{n}"), noon) == :stored
-  }
+  full.store_stocks(updated, noon + 1s)
 
   var rng = random.new(7), now = noon + jump
   with SharedBoard = shared_state.new(full, Board.visit_tables) {
