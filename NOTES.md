@@ -15,8 +15,8 @@ None.
 8. No stale market is used, even one that went stale while my order waited, and every market that's
    left out for that is named.
 9. When my purchase or my sale is called the best, no other split is better.
-10. With at most eight blocks on offer, my purchase is within README.md's bounds on its shares and
-    its cost, even when `is_best` is false.
+10. With at most eight whole offers and odd lots on offer, my purchase is within README.md's bounds
+    on its shares and its cost, even when `is_best` is false.
 11. Only the feed can change the offers and bids. A preview changes nothing, and a late or repeated
     snapshot never replaces a newer one.
 12. My snapshot is never refused as `full` while a stale one takes up room.
@@ -38,7 +38,6 @@ The owner has decided these:
   that reaches the target. A market that doesn't bring in more than its fee is left out, and its
   shares stay unsold.
 - When a sale doesn't cover its commission, the reply gives no reason for its empty quote.
-- Under overload, an order of 1,000 shares on deep books may get `busy`.
 - Previews have no sign-in or rate limit, since the ports are private.
 - Bids are never compared with offers.
 - An invalid snapshot leaves the market's last one in use until that goes stale, as a lost one does.

@@ -1,12 +1,20 @@
 # What Would This Order Cost
 
-A UDP server that previews a stock purchase or sale. A feed sends it snapshots of several markets'
-waiting offers and bids. An app sends an order, and gets back a split across those markets, its
-exact cost or proceeds, and what couldn't be filled. No trade is placed, and nothing is saved.
+The price on an investor's screen may apply to only the first few shares. This UDP server tells a
+brokerage's app what a whole purchase would cost, or what a sale would bring in, before the order is
+confirmed. No trade is placed, and nothing is saved.
+
+A feed sends the server *snapshots*, each with one market's waiting offers and bids for one stock.
+The server keeps the latest one for each market and stock in memory, on its *board*. When an app
+sends an order, it gets back a *quote*: a split of the order across those markets, its exact cost or
+proceeds, and what couldn't be filled. The split allows for each market's fixed fee, for the *lots*
+that it trades in, and for *whole* offers and bids, which are all or none. A market is *stale* if it
+has no recent snapshot, and then it's left out and named.
 
 ## Try it
 
-Build it with `stet build`, and then, in bash:
+Build the server with `stet build`, and then run this in bash. It starts the server with three
+markets, sends snapshots for two of them, and asks what 250 shares would cost.
 
 ```bash
 export FEED_KEY=$(openssl rand -hex 16)
@@ -30,7 +38,8 @@ send 9000 "$(printf %-1200s '{"type":"preview","id":"1","symbol":"ACME","quantit
 kill "$server_PID"
 ```
 
-The screen says 10.00, but 250 shares cost 10.134 each:
+It prints two receipts, and then this reply, on one line and with the snapshots' times. The screen
+says 10.00, but 250 shares cost 10.134 each:
 
 ```json
 {"status":"ok","id":"1",
@@ -43,8 +52,18 @@ The screen says 10.00, but 250 shares cost 10.134 each:
  "is_best":true,"stale":["NORTH"]}
 ```
 
-`FEED_KEY` has at least 16 bytes, there are 1 to 16 markets, and `--max-age` is 5s by default.
-Nothing is encrypted, so keep both ports on a private network.
+## Settings
+
+| Setting | |
+|-|-|
+| `FEED_KEY` | This variable holds the key that the feed signs with, which has at least 16 bytes. |
+| `--listen` | Apps send their requests to this address. |
+| `--feed` | The feed sends its snapshots to this address. |
+| `--market` | Give this once for each of 1 to 16 different markets. |
+| `--max-age` | A snapshot is stale once it's older than this, which is 5s by default. |
+
+The server prints `ready` once it's listening, and exits with 2 if a setting is wrong. Nothing is
+encrypted, so keep both ports on a private network.
 
 ## The protocol
 
@@ -64,7 +83,7 @@ so read it as a decimal and not as a float. A market's name or a symbol is 1 to 
 | `quantity` | The most shares to buy or sell, up to 100,000,000. A sale always has it. |
 | `budget` | Only for a purchase, in place of `quantity`: up to 1,000,000,000,000 in cash with fees. |
 | `target` | Only for a sale: the cash to raise after fees, in the same range. Leave it out for no target: `null` is invalid. |
-| `limit` | The most to pay for any one share, or the least to accept, before all fees. Leave it out for no limit: `null` is invalid. |
+| `limit` | The most to pay for any one share, or the least to accept, before all fees, so the average price can be beyond it. Leave it out for no limit: `null` is invalid. |
 | `commission` | The brokerage's flat charge for the order, from 0 to 1,000,000. Leave it out for none: `null` is invalid. |
 
 If `type` or `id` is repeated, its last value counts. So a datagram whose last `type` is `"preview"`
@@ -78,29 +97,15 @@ three times its request's size. 1,200 bytes is enough for most orders, and 20,00
 | `ok` | It has `quote`, `is_best` and `stale`, as above. |
 | `too_short` | Send it again, padded to at least `pad_to` bytes. |
 | `invalid` | `message` says what's wrong. |
-| `busy` | A large order couldn't be worked out within a second. Try later. |
+| `busy` | It's a [large order](#large-orders), and its turn didn't come within a second. Try later. |
 
-A large order may wait up to a second for its turn, and is then quoted from the snapshots that are
-fresh at that moment. So none is older than `--max-age` plus the time to work out that one quote.
-There's a turn for each core. If you set `STET_CORES`, don't make it more than the server has, or
-orders will wait again after their turn has come.
+`is_best` says whether the split is known to be the best one. It's always true for a quantity of up
+to 2,000, and often for far more, above all for a sale whose target takes few shares. When it's
+false, the split is still legal and exactly priced, and [has these bounds](#when-is_best-is-false).
 
 #### Purchases
 
-- The split has the most shares that can be had, at the least cost for that many. That's a knapsack
-  problem, so past a fixed amount of work the server settles for a good split, and `is_best` is
-  false. It's always true for a quantity of up to 2,000, and often for far more.
-- When `is_best` is false, a cheaper split may exist, and some of what's called unfilled may be
-  available. If the markets have at most eight whole offers between them, the quote misses fewer
-  shares than the largest lot, plus for a budget what all their fees would buy. With more whole
-  offers, there's no such limit.
-- A *block* is a whole offer, or one lot of any size but 1, 10 or 100. If the fresh markets offer at
-  most eight blocks between them, then even when `is_best` is false:
-  - The quote misses fewer than 100 shares, plus for a budget what all the markets' fees would buy.
-  - A purchase by quantity costs at most the least for its shares, plus all the markets' fees and
-    100 shares at the highest price on offer.
-
-  **With more than eight blocks, the cost has no bound.**
+- The best split has the most shares that can be had, at the least cost for that many.
 - `cost` includes fees. So does `average_price`, which is rounded up, and missing if nothing is
   bought. A budget's quote has `unspent_budget` in place of `unfilled_shares`.
 - A fill's `offer` is that offer's position in its market's snapshot, from 0.
@@ -121,20 +126,6 @@ many of 250 shares it takes to raise 1,000. Without `target`, it asks what they 
   its `offer`. `average_price` is the proceeds for each share, rounded down. With a target,
   `shortfall` takes the place of `unfilled_shares`: it's the target less the proceeds, or 0.
 - `stale` also names each market whose snapshot has no `bids` member.
-- `is_best` is always true for a quantity of up to 2,000, and often for far more, above all if the
-  target takes few shares. When it's false, the sale is still no worse than taking the highest bids
-  first. If they would reach the target, so does the quote, with no more shares. Otherwise it brings
-  in at least as much as they would, or reaches the target.
-
-**How far off a sale can be** when `is_best` is false depends on its *steps*. A step is one lot of a
-bid. If the markets have more than eight whole bids between them, each of those is a step too.
-- With no target, or with a shortfall, the proceeds are below the most that could be had by less
-  than all the markets' fees plus the value of the most valuable step. So a smaller shortfall than
-  that may be avoidable.
-- If the target is reached, the shares exceed the fewest that would do by less than the largest step
-  plus the shares that would raise all the markets' fees at the lowest bid.
-
-With high fees, large lots or many large whole bids, that can be a large part of the sale.
 
 #### Commission
 
@@ -169,10 +160,54 @@ The receipt repeats `market`, `symbol` and `as_of`. Its `status` is `stored`, `s
 least as new is held), `stale`, `from_the_future` (by over a second), `unknown_market` or `full`
 (250,000 fresh snapshots are held). An `invalid` one has just a `message`.
 
+## Large orders
+
+Most orders are worked out at once, in a fraction of a millisecond. A *large order* is one that
+would take longer. That depends on the markets as well as the order. Against a single offer, 20,000
+shares are a large order, and against 16 markets with many offers each, so are 1,000. Most large
+orders take under 20 ms. The hardest that were found, where nearly all offers are whole, took 18 to
+30 ms.
+
+A large order may wait up to a second for its turn, and gets `busy` if that hasn't come by then.
+Once it has, the order is finished, so its quote can arrive just after the second is up. It's quoted
+from the snapshots that are fresh when its turn comes, so none is older than `--max-age` plus the
+time to work out that one quote.
+
+There's a turn for each core. If you set `STET_CORES`, don't make it more than the server has, or
+orders will wait again after their turn has come.
+
+### When `is_best` is false
+
+Finding the best split is a knapsack problem, so past a fixed amount of work the server settles for
+a good one. A better split may then exist, some of what's called unfilled may be available, and a
+shortfall may be avoidable. How far off the quote can be depends on the lots and the whole offers or
+bids that the fresh markets have between them. Below, "the fees" are all of those markets' fees.
+
+**A purchase** has these bounds, where an *odd lot* is one lot of any size but 1, 10 or 100. If two
+rows apply, both hold. With a budget, it may also miss the shares that the fees would buy.
+
+| The markets offer | It misses fewer shares than | For a quantity, it costs at most |
+|-|-|-|
+| Up to eight whole offers and odd lots in all | 100 | The least for its shares, plus the fees and 100 shares at the highest price on offer |
+| Up to eight whole offers | The largest lot | **No bound** |
+| More than eight whole offers | **No bound** | **No bound** |
+
+**A sale** is never worse than taking the highest bids first. If they would reach the target, so
+does the quote, with no more shares. Otherwise it brings in at least as much as they would, or
+reaches the target. It also has these bounds:
+
+| The markets have | With no target, or a shortfall, it misses less money than | If it reaches the target, it sells fewer extra shares than |
+|-|-|-|
+| Up to eight whole bids | The fees, plus the most valuable lot of any bid | The largest lot, plus the shares that would raise the fees at the lowest bid |
+| More than eight whole bids | The fees, plus the most valuable lot or whole bid | The largest lot or whole bid, plus the shares that would raise the fees at the lowest bid |
+
+With high fees, large lots or many large whole bids, that can be a large part of the sale.
+
 ## Memory
 
-**A board that's full on both sides takes up to 770 MB,** and one that has only ever had offers up
-to 440 MB. Those hold at the peak, however snapshots change in size or come and go.
+**A full board, of 250,000 snapshots with offers and bids, takes up to 770 MB.** One that has only
+ever had offers takes up to 440 MB. Those hold at the peak, however snapshots change in size or come
+and go.
 
 **Large orders add to that.** Allow 40 MB for each core, to work them out. Each one that's waiting
 takes up to 25 KB more, plus one and a half times its datagram's size, and it waits for at most a
@@ -185,9 +220,12 @@ second. So on four cores:
 
 ## What's proved, and what's tested
 
+`stet prove` proves the claims, and `stet test --scripts` runs the tests and the scripts in test/.
+Each script in slow/ takes several minutes, and says how to run it.
+
 ### Proved
 
-Of every quote, whether or not it's the best:
+These hold for every quote, whether or not it's the best:
 - It's for the request that was sent: its id, stock, side, quantity or budget, target, limit and
   commission. A request whose limit, target or commission is read as `null` gets no quote.
 - It trades no more shares than an offer or a bid holds. It buys none above the limit price, and
@@ -211,7 +249,7 @@ such a sale has a shortfall only if no split reaches the target. The proof cover
 number of shares and their cost or proceeds. That the chosen trades come to those totals is
 **checked on every call**, and if they didn't, the request would get no reply.
 
-Of the feed:
+These hold for the feed:
 - Only a datagram that's signed with `FEED_KEY` gets a receipt or changes the board. A preview
   changes nothing. A receipt is made from the snapshot and its outcome, and not from the key.
 - A valid, signed snapshot is stored just as it was sent, unless its market is unknown, it's too old
@@ -223,7 +261,7 @@ Of the feed:
 - A stored snapshot is the one that's then in use, even if it has no offers. Every other market and
   stock keeps the one that it had in use, and a late or repeated snapshot never replaces that.
 
-Of the replies:
+These hold for the replies:
 - Once a datagram has been read as a valid preview, the answer is a quote, or `busy` if it's a large
   order. The reply says just that, unless the request had too little padding for it.
 - The reply to a preview is at most three times the size of its request, and the server sends
@@ -237,33 +275,34 @@ JSON, HMAC, command line and shared state.
 
 ### Only tested
 
-- That `is_best` is true for a quantity of up to 2,000, and which orders count as large.
-- How good a split is when `is_best` is false, or that it buys anything at all. Generated orders
-  never do worse than taking the cheapest offers first, and with up to eight whole offers or blocks
-  they keep to the bounds above. Examples cover the other improvements.
-- The same for a sale: generated ones never do worse than taking the highest bids first, and are off
-  by no more than is said above.
-- That no one snapshot holds up a full board, however much of it is stale. That's counted in steps,
-  and timed on the built server by slow/new_stocks.py.
-- The figures for memory (test/memory.py and slow/memory.py), and that updates don't make a full
-  board's grow (test/full_board.py).
-- That under overload, quotes keep coming, and none cites a snapshot that went stale while its order
-  waited (test/waiting.py).
-- The defaults of 250,000 snapshots and 5s.
-- Recognizing a request by its `type`, the members' names and ranges, and the refusals' messages.
-  That includes reading a `null` limit, target, commission, side or `bids` as different from a
-  missing one.
-- That an order with no commission gets just the reply that it did before there were commissions.
-- That the board which the feed changes is the one that later previews read.
-- That each datagram reaches the proved code just as it arrived, and that its own reply is sent, to
-  the right sender, even when apps and the feed race.
-- That no reply on the previews' port depends on the key. The limits in package.stet also keep the
-  key's text from that code.
-- The largest books and orders, the padding that they need, junk, and a flood (test/largest.py).
-- The work that a large order takes, on chosen books of several kinds. It's counted in steps, so the
-  machine's speed doesn't matter. Most large orders take under 20 ms. The hardest that were found,
-  on full books of nearly all whole offers, were measured at 18 to 30 ms. Sales are held to the same
-  limits as purchases.
+Tests check how good a split is:
+- When `is_best` is false, nothing is proved about how good the split is, or even that it trades
+  anything. Generated purchases and sales keep to the bounds above, and never do worse than taking
+  the best prices first.
+- `is_best` is true for a quantity of 2,000 on the hardest markets that are known.
+- The search agrees with a list of every split, on generated purchases and sales with small and
+  large lots, and with and without a commission.
 
-The search is also compared with a list of every split, on generated purchases and sales with small
-and large lots, with and without a commission, and the board with a plain list of snapshots.
+Tests check the steps between the network and the proved code:
+- A request is recognized by its `type`, its members have the names and ranges above, and a refusal
+  has the right message. A `null` limit, target, commission, side or `bids` is read as different
+  from a missing one.
+- Each datagram reaches the proved code just as it arrived, and its own reply goes to its sender,
+  even when apps and the feed race.
+- The board that the feed changes is the one that later previews read, and it agrees with a plain
+  list of snapshots. It holds 250,000 of them, and `--max-age` is 5s by default.
+- No reply on the previews' port depends on the key. The limits in package.stet also keep the key's
+  text from that code.
+- The built server answers the largest orders on the largest snapshots with the padding that's given
+  above, and carries on through junk and a flood (test/largest.py).
+
+Tests check time and memory:
+- Only an order that takes little work is answered without a turn. A large purchase or sale stays
+  within a limit on work, on chosen markets of several kinds. That's counted in steps, so the
+  machine's speed doesn't matter. The times above were measured by hand.
+- Under overload, quotes keep coming, and none cites a snapshot that went stale while its order
+  waited (test/waiting.py).
+- No one snapshot holds up a full board, however much of it is stale. That's counted in steps, and
+  timed on the built server by slow/new_stocks.py.
+- The server keeps to the figures for memory (test/memory.py and slow/memory.py), and updates don't
+  make a full board's memory grow (test/full_board.py).

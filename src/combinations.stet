@@ -1,7 +1,7 @@
 // Quick plans that try every combination of a few offers, and fill the rest of the order from the
 // others. Several offers may fit an order together, though none of them helps alone.
 //
-// A block is a whole offer, or one lot of a size that isn't round.
+// A block is a whole offer or an odd lot, which is one lot of a size that isn't round.
 import ./basket { Basket, Place }
 import ./market { max_shares }
 import ./round_lots { RoundOffers, is_round }
